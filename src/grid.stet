@@ -1,0 +1,55 @@
+// A rectangle that holds a value for each square.
+
+// The upper limit only keeps a grid's area within what a List can hold.
+pub type Side = Int where 1 <= it <= 16_777_216
+
+// A square's column and row, counted from 0 at the top left. It may be outside a grid.
+pub data Spot { x: Int, y: Int }
+
+pub fn Spot.neighbors(self) -> [Spot; 4] {
+  [
+    Spot { x: @x - 1, y: @y },
+    Spot { x: @x + 1, y: @y },
+    Spot { x: @x, y: @y - 1 },
+    Spot { x: @x, y: @y + 1 },
+  ]
+}
+
+pub type Grid<T> { pub readonly width: Side, pub readonly height: Side, cells: List<T> }
+  where cells.size == width * height
+
+pub fn filled<T: Copy>(width: Side, height: Side, value: T) -> Grid<T> {
+  Grid { width, height, cells: List.filled(width * height, value) }
+}
+
+pub fn Grid.contains(self, spot: Spot) -> Bool { 0 <= spot.x < @width and 0 <= spot.y < @height }
+
+pub fn Grid.at(self, spot: Spot) -> read T {
+  require @contains(spot)
+
+  @cells[spot.y * @width + spot.x]
+}
+
+pub fn Grid.set(edit self, spot: Spot, take value: T) {
+  require @contains(spot)
+
+  @cells[spot.y * @width + spot.x] = value
+}
+
+// Lists every square, in reading order.
+pub fn Grid.spots(self) -> List<Spot> {
+  var spots = List<Spot>()
+  for y in 0..@height {
+    for x in 0..@width { spots.push(Spot { x, y }) }
+  }
+
+  spots
+}
+
+test "setting a square changes that square alone" {
+  var grid = filled(3, 2, false)
+  chosen = Spot { x: each(0..3), y: each(0..2) }
+  grid.set(chosen, true)
+  expect grid.spots().size == 6
+  expect grid.spots().filter(spot => grid.at(spot)) == [chosen]
+}
