@@ -1,0 +1,151 @@
+// Finds lamps as a reader would, by steps that never guess.
+import ./grid { Grid, Spot }
+import ./town { Town }
+
+// Each grade allows its own kind of step, and those of the grades above it in this table.
+pub table Grade | step: Str {
+  easy          | "counting"
+  medium        | "last light"
+}
+
+// The rules can't all be kept, given the marks that have been made.
+pub data Contradiction {}
+
+// How far the solver got. The town is solved if no square is undecided.
+pub data Progress { lamps: Set<Spot>, undecided: List<Spot> }
+
+// Takes every step that the grade allows. The order of the steps doesn't affect the result.
+pub fn solve(town: Town, grade: Grade) -> Progress {
+  solver = Solver(town, grade)
+  var sheet = Sheet(town)
+  solver.settle(edit sheet)
+
+  Progress { lamps: Set.of(sheet.marked(:lamp)), undecided: sheet.marked(:open) }
+}
+
+// Neither a lit square nor a crossed one can hold a lamp. A crossed street still needs light.
+type Mark = open | lamp | lit | crossed
+
+// The pencil marks so far, and the squares whose rule is worth another look because of them.
+type Sheet { marks: Grid<Mark>, to_review: List<Spot> }
+
+fn Sheet.new(town: Town) -> Sheet {
+  var marks = grid.filled(town.squares.width, town.squares.height, Mark.crossed)
+  for street in town.streets() { marks.set(street, :open) }
+  Sheet { marks, to_review: town.squares.spots() }
+}
+
+fn Sheet.marked(self, mark: Mark) -> List<Spot> {
+  @marks.spots().filter(spot => @marks.at(spot) == mark)
+}
+
+fn Sheet.count(self, spots: [Spot], mark: Mark) -> Int {
+  spots.count(spot => @marks.at(spot) == mark)
+}
+
+// What a step has shown about one square.
+type Finding { spot: Spot, has_lamp: Bool }
+
+// `places` lists where the lamps that matter to each square could stand: in sight of a street, or
+// beside a building.
+type Solver { town: Town, grade: Grade, places: Grid<List<Spot>> }
+
+fn Solver.new(town: Town, grade: Grade) -> Solver {
+  var places = grid.filled(town.squares.width, town.squares.height, List<Spot>())
+  for spot in town.squares.spots() {
+    places.set(
+      spot,
+      if town.is_street(spot) { town.lit_by(spot) } else { town.streets_beside(spot) },
+    )
+  }
+
+  Solver { town, grade, places }
+}
+
+// Takes counting and last-light steps until there are none left.
+fn Solver.settle(self, edit sheet: Sheet) {
+  while not sheet.to_review.is_empty() { @take_round(edit sheet) }
+}
+
+// Takes all the steps that can be seen on the sheet now, but none that only follow from those.
+fn Solver.take_round(self, edit sheet: Sheet) {
+  findings = @review(sheet)
+  sheet.to_review.clear()
+  for finding in findings {
+    if finding.has_lamp {
+      @place_lamp(edit sheet, finding.spot)
+    } else {
+      @cross_out(edit sheet, finding.spot)
+    }
+  }
+}
+
+fn Solver.review(self, sheet: Sheet) -> List<Finding> {
+  var findings = List<Finding>()
+  for spot in sheet.to_review {
+    forced = @forced_by(sheet, spot) else continue
+    for place in @places.at(spot) {
+      if sheet.marks.at(place) is :open { findings.push(Finding { spot: place, has_lamp: forced }) }
+    }
+  }
+
+  findings
+}
+
+// Returns true if this square's rule needs a lamp on all of its open places, false if it allows one
+// on none of them, and none if it leaves a choice.
+fn Solver.forced_by(self, sheet: Sheet, spot: Spot) -> Bool? {
+  if @town.number_at(spot) is some(number) { return counting(sheet, @places.at(spot), number) }
+
+  is_dark = @town.is_street(spot) and sheet.marks.at(spot) is :open | :crossed
+  if is_dark and @grade is not :easy { last_light(sheet, @places.at(spot)) } else { none }
+}
+
+// A number that has all its lamps gets no more, and one that needs every open side gets them all.
+fn counting(sheet: Sheet, sides: [Spot], number: Int) -> Bool? {
+  lamps = sheet.count(sides, :lamp)
+  open = sheet.count(sides, :open)
+  if lamps > number or lamps + open < number { fail Contradiction {} }
+
+  if lamps == number { false } else if lamps + open == number { true } else { none }
+}
+
+// A dark square that only one place can still light needs a lamp there.
+fn last_light(sheet: Sheet, in_sight: [Spot]) -> Bool? {
+  possible = in_sight.count(spot => sheet.marks.at(spot) is :open | :lamp)
+  if possible == 0 { fail Contradiction {} }
+
+  if possible == 1 { true } else { none }
+}
+
+fn Solver.place_lamp(self, edit sheet: Sheet, lamp: Spot) {
+  match sheet.marks.at(lamp) {
+    :lamp => return
+    :lit | :crossed => fail Contradiction {}
+    :open => {}
+  }
+
+  for spot in @places.at(lamp) {
+    if sheet.marks.at(spot) is :open { @review_around(edit sheet.to_review, spot) }
+    sheet.marks.set(spot, if spot == lamp { :lamp } else { :lit })
+  }
+}
+
+fn Solver.cross_out(self, edit sheet: Sheet, spot: Spot) {
+  match sheet.marks.at(spot) {
+    :lamp => fail Contradiction {}
+    :lit | :crossed => {}
+    :open => {
+      sheet.marks.set(spot, :crossed)
+      @review_around(edit sheet.to_review, spot)
+    }
+  }
+}
+
+// Queues the squares whose rules involve a street that has just been decided.
+fn Solver.review_around(self, edit to_review: List<Spot>, street: Spot) {
+  to_review.extend(@places.at(street))
+  for neighbor in street.neighbors() {
+    if @town.number_at(neighbor) is not none { to_review.push(neighbor) }
+  }
+}
