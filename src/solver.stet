@@ -6,7 +6,12 @@ import ./town { Town }
 pub table Grade | step: Str {
   easy          | "counting"
   medium        | "last light"
+  hard          | "blocking"
+  expert        | "what if"
 }
+
+// A what-if looks only this many rounds ahead, so that a reader can follow it without an eraser.
+const what_if_rounds = 3
 
 // The rules can't all be kept, given the marks that have been made.
 pub data Contradiction {}
@@ -19,8 +24,28 @@ pub fn solve(town: Town, grade: Grade) -> Progress {
   solver = Solver(town, grade)
   var sheet = Sheet(town)
   solver.settle(edit sheet)
+  loop {
+    // Blocking is a what-if of no rounds. It's much quicker, so it goes first.
+    if grade is :hard | :expert and solver.rule_out_lamps(edit sheet, 0) { continue }
+    if grade is :expert and solver.rule_out_lamps(edit sheet, what_if_rounds) { continue }
+    break
+  }
 
   Progress { lamps: Set.of(sheet.marked(:lamp)), undecided: sheet.marked(:open) }
+}
+
+// Returns the easiest grade whose steps solve the town, or none if no grade's do.
+pub fn grade_of(town: Town) -> Grade? {
+  for grade in Grade.all {
+    if is_solvable(town, grade) { return grade }
+  }
+
+  none
+}
+
+pub fn is_solvable(town: Town, grade: Grade) -> Bool {
+  progress = solve(town, grade) catch Contradiction(_) { return false }
+  progress.undecided.is_empty()
 }
 
 // Neither a lit square nor a crossed one can hold a lamp. A crossed street still needs light.
@@ -60,6 +85,34 @@ fn Solver.new(town: Town, grade: Grade) -> Solver {
   }
 
   Solver { town, grade, places }
+}
+
+// Crosses out each square where a lamp would break a rule within this many rounds, and takes the
+// easier steps that follow. Returns true if it found any.
+fn Solver.rule_out_lamps(self, edit sheet: Sheet, rounds: Size) -> Bool {
+  var found_any = false
+  for spot in sheet.marked(:open) {
+    if sheet.marks.at(spot) is :open and @is_lamp_refuted(sheet, spot, rounds) {
+      @cross_out(edit sheet, spot)
+      @settle(edit sheet)
+      found_any = true
+    }
+  }
+
+  found_any
+}
+
+fn Solver.is_lamp_refuted(self, sheet: Sheet, lamp: Spot, rounds: Size) -> Bool {
+  var trial = copy sheet
+  {
+    @place_lamp(edit trial, lamp)
+    for _ in 0..rounds { @take_round(edit trial) }
+    _ = @review(trial)
+  } catch Contradiction(_) {
+    return true
+  }
+
+  false
 }
 
 // Takes counting and last-light steps until there are none left.

@@ -1,0 +1,117 @@
+// A slow, plain version of the puzzle and its steps, written from README.md's words. It reads a
+// sketch (see sketch.tests), and shares no logic with the program.
+
+// A square is its position in `symbols`, which is the sketch without its spaces.
+pub type Model { width: Int, symbols: List<u8> }
+
+pub fn Model.new(sketch: Str) -> Model {
+  Model { width: sketch.find_or_end(' '), symbols: copy sketch.replace(" ", "").bytes }
+}
+
+fn Model.squares(self) -> List<Int> { List.filled_by(@symbols.size, square => square) }
+
+fn Model.is_street(self, square: Int) -> Bool { @symbols[square] is '.' | '*' }
+
+fn Model.streets(self) -> List<Int> { @squares().filter(square => @is_street(square)) }
+
+fn Model.sees(self, a: Int, b: Int) -> Bool {
+  in_row = a / @width == b / @width
+  if not in_row and a % @width != b % @width { return false }
+
+  stride = if in_row { 1 } else { @width }
+  var square = min(a, b)
+  while square < max(a, b) and @is_street(square) { square += stride }
+  @is_street(square)
+}
+
+fn Model.touches(self, a: Int, b: Int) -> Bool {
+  (a / @width - b / @width).abs() + (a % @width - b % @width).abs() == 1
+}
+
+fn Model.number(self, square: Int) -> Int? {
+  if @symbols[square].is_digit() { Int(@symbols[square] - '0') } else { none }
+}
+
+fn Model.is_lit(self, lamps: [Int], square: Int) -> Bool { lamps.any(lamp => @sees(lamp, square)) }
+
+pub fn Model.is_answer(self, lamps: [Int]) -> Bool {
+  lamps.all(a => @is_street(a) and lamps.all(b => a == b or not @sees(a, b)))
+    and @streets().all(street => @is_lit(lamps, street))
+    and @squares().all(square => {
+      @number(square) is none or @number(square) == lamps.count(lamp => @touches(lamp, square))
+    })
+}
+
+// Tries every way to place lamps that don't light each other.
+pub fn Model.answers(self) -> List<List<Int>> {
+  var placements: List<List<Int>> = [[]]
+  for street in @streets() {
+    placements.append(
+      placements.filter(lamps => not @is_lit(lamps, street)).map(lamps => lamps + [street])
+    )
+  }
+
+  placements.filter(lamps => @is_answer(lamps))
+}
+
+data Pencil { lamps: List<Int> = [], crosses: List<Int> = [] }
+
+fn Model.open(self, pencil: Pencil) -> List<Int> {
+  @streets().filter(street => not pencil.crosses.has(street) and not @is_lit(pencil.lamps, street))
+}
+
+fn Model.is_broken(self, pencil: Pencil) -> Bool {
+  possible = pencil.lamps + @open(pencil)
+  pencil.lamps.any(a => pencil.crosses.has(a) or pencil.lamps.any(b => a != b and @sees(a, b)))
+    or @streets().any(street => not @is_lit(possible, street))
+    or @squares().any(square => {
+      @number(square) is some(number)
+        and (pencil.lamps.count(lamp => @touches(lamp, square)) > number
+          or possible.count(lamp => @touches(lamp, square)) < number)
+    })
+}
+
+fn Model.after_round(self, pencil: Pencil, with_last_light: Bool) -> Pencil {
+  open = @open(pencil)
+  var next = copy pencil
+  for square in @squares() {
+    if @number(square) is some(number) {
+      sides = open.filter(side => @touches(side, square))
+      missing = number - pencil.lamps.count(lamp => @touches(lamp, square))
+      if missing == 0 { next.crosses.extend(sides) }
+      if missing == sides.size { next.lamps.extend(sides) }
+    } else if with_last_light and not @is_lit(pencil.lamps, square) {
+      sources = open.filter(source => @sees(source, square))
+      if sources.size == 1 { next.lamps.extend(sources) }
+    }
+  }
+
+  next.lamps.sort()
+  next.lamps.dedup()
+  next
+}
+
+fn Model.is_refuted(self, pencil: Pencil, lamp: Int, rounds: Int) -> Bool {
+  var trial = Pencil { ..pencil, lamps: pencil.lamps + [lamp] }
+  for _ in 0..rounds {
+    if not @is_broken(trial) { trial = @after_round(trial, true) }
+  }
+
+  @is_broken(trial)
+}
+
+// Returns the squares that are left undecided by the first `kinds` kinds of step. The town has to
+// have an answer.
+pub fn Model.undecided(self, kinds: Int) -> List<Int> {
+  var pencil = Pencil {}
+  loop {
+    open = @open(pencil)
+    pencil = @after_round(pencil, kinds >= 2)
+    if @open(pencil) != open { continue }
+    if kinds <= 2 { return open }
+
+    refuted = open.filter(lamp => @is_refuted(pencil, lamp, if kinds == 3 { 0 } else { 3 }))
+    if refuted.is_empty() { return open }
+    pencil.crosses.extend(refuted)
+  }
+}
