@@ -1,0 +1,20 @@
+// A town that's fit to print, with its answer and its grade.
+import ./answer
+import ./grid { Spot }
+import ./solver { Grade }
+import ./town { Town }
+
+pub type Puzzle {
+  pub readonly town: Town,
+  pub readonly lamps: Set<Spot>,
+  pub readonly grade: Grade,
+}
+
+// Returns none unless the solver finds all of the town's lamps, and they pass the answer's check.
+pub fn Puzzle.of(town: Town) -> Puzzle? {
+  grade = try solver.grade_of(town)
+  progress = solver.solve(town, grade) catch solver.Contradiction(_) { return none }
+  if not answer.check_answer(town, progress.lamps) { return none }
+
+  Puzzle { town, lamps: progress.lamps, grade }
+}
