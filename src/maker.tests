@@ -1,0 +1,49 @@
+import ./model { Model }
+import ./sketch { sketch_of }
+
+fn made(request: Request) -> Puzzle { make(request) else panic("there are such puzzles") }
+
+fn square_request(side: Side, grade: Grade, seed: u64) -> Request {
+  Request { width: side, height: side, symmetry: :half_turn, grade, seed }
+}
+
+test "by the model, a puzzle has just its one answer, and needs just the requested steps" {
+  grade = each(Grade.all)
+  puzzle =
+    made(Request { ..square_request(5, grade, u64(each(0..4))), symmetry: each(Symmetry.all) })
+  model = Model(sketch_of(puzzle.town, Set()))
+  spots = puzzle.town.squares.spots()
+  answers = model.answers().map(lamps => Set.of(lamps.map(lamp => spots[lamp])))
+  expect answers == [puzzle.lamps]
+
+  kinds = Int(grade) + 1
+  expect model.undecided(kinds).is_empty()
+  expect kinds == 1 or not model.undecided(kinds - 1).is_empty()
+}
+
+test "any seed gives a puzzle of the requested kind" (seed: u64, grade: Grade, symmetry: Symmetry) {
+  height = if symmetry is :quarter_turn { 7 } else { 5 }
+  puzzle = made(Request { width: 7, height, symmetry, grade, seed })
+  expect puzzle.grade == grade and symmetry.check(puzzle.town)
+  expect puzzle.town.squares.width == 7 and puzzle.town.squares.height == height
+  expect layout.are_streets_connected(puzzle.town) and not layout.has_solid_block(puzzle.town)
+}
+
+test "no number can be spared" {
+  puzzle = made(square_request(8, each(Grade.all), 1))
+  for building in puzzle.town.buildings() {
+    if puzzle.town.number_at(building) is none { continue }
+    var sparser = copy puzzle.town
+    sparser.squares.set(building, :building)
+    expect not solver.is_solvable(sparser, puzzle.grade)
+  }
+}
+
+test "a seed repeats its puzzle, and another seed gives another" {
+  sketches = [u64(1), 1, 2].map(seed => sketch_of(made(square_request(7, :hard, seed)).town, Set()))
+  expect sketches[0] == sketches[1] and sketches[0] != sketches[2]
+}
+
+test "it gives up on a town that's too small for the grade" {
+  expect make(square_request(3, :expert, 1)) is none
+}
