@@ -1,0 +1,134 @@
+// Draws a puzzle's pages in SVG. The shapes that they share are in art.svg.
+import markup
+import ./grid { Spot }
+import ./solver { Grade }
+import ./town { Town }
+
+const art: Html = embed "art.svg"
+
+// Lengths are in pixels. The shapes in art.svg are drawn for this square and this banner.
+const square_size = 48
+const banner_height = 132
+const margin = 32
+const footer_height = 104
+const min_page_width = 480  // The title and the footer need this much.
+
+const instructions: List<Text> = [
+  "Draw lamps in the streets until every street square is lit.",
+  "A lamp shines along its row and column until a building stops it.",
+  "No lamp may shine on another.",
+  "A number counts the lamps directly beside it, not diagonally.",
+]
+
+pub type Page { width: Int, height: Int, content: Html }
+
+// This is given no lamps, so it can't give one away.
+pub fn puzzle_page(town: Town, grade: Grade, seed: u64) -> Page {
+  frame = Frame(town)
+  frame.page("""
+    <rect width="{frame.width}" height="{frame.height}" fill="#fff"/>
+    {frame.banner(grade, seed)}
+    <g transform="translate({frame.board_left} {frame.board_top})">
+    <g stroke="#9aa0bf">{street_lines(frame)}</g>
+    {buildings(town)}
+    <rect width="{frame.board_width}" height="{frame.board_height}" fill="none" stroke="#171c40" stroke-width="4"/>
+    </g>
+    <g fill="#2b3060">{frame.footer(instructions)}</g>
+    """)
+}
+
+// Returns an SVG file that has the pages side by side.
+pub fn document(pages: [Page]) -> Text {
+  var placed = List<Html>(), width = 0, height = 0
+  for page in pages {
+    placed.push("<g transform=\"translate({width} 0)\">\n{page.content}\n</g>\n")
+    width += page.width
+    height = max(height, page.height)
+  }
+
+  svg: Html = """
+    <svg xmlns="http://www.w3.org/2000/svg" width="{width}" height="{height}" viewBox="0 0 {width} {height}" font-family="Georgia, 'DejaVu Serif', serif" text-anchor="middle">
+    <title>Light Every Street</title>
+    {art}{placed}</svg>
+
+    """
+  svg.xml()
+}
+
+// The size of a page, and where its board goes.
+type Frame {
+  width: Int,
+  height: Int,
+  board_left: Int,
+  board_top: Int,
+  board_width: Int,
+  board_height: Int,
+}
+
+fn Frame.new(town: Town) -> Frame {
+  board_width = town.squares.width * square_size
+  board_height = town.squares.height * square_size
+  board_top = banner_height + margin
+  width = max(board_width + 2 * margin, min_page_width)
+  height = board_top + board_height + footer_height + margin
+  Frame {
+    width,
+    height,
+    board_left: (width - board_width) / 2,
+    board_top,
+    board_width,
+    board_height,
+  }
+}
+
+fn Frame.page(self, take content: Html) -> Page { Page { width: @width, height: @height, content } }
+
+fn Frame.banner(self, grade: Grade, seed: u64) -> Html {
+  """
+    <rect width="{@width}" height="{banner_height}" fill="url(#sky)"/>
+    <rect width="{@width}" height="{banner_height}" fill="url(#stars)"/>
+    <use href="#moon" x="{@width - 46}" y="38"/>
+    <rect width="{@width}" height="{banner_height}" fill="url(#skyline)"/>
+    <text x="{@width / 2}" y="50" font-size="30" fill="#ffe39a">Light Every Street</text>
+    <text x="{@width / 2}" y="75" font-size="14" fill="#dfe2ff">{grade.name}: {grade.step} · no. {seed}</text>
+    """
+}
+
+fn Frame.footer(self, lines: [Text]) -> List<Html> {
+  var texts = List<Html>()
+  for index, line in lines {
+    y = @board_top + @board_height + 40 + 21 * index
+    texts.push("<text x=\"{@width / 2}\" y=\"{y}\" font-size=\"13\">{line}</text>\n")
+  }
+
+  texts
+}
+
+fn street_lines(frame: Frame) -> List<Html> {
+  var lines = List<Html>()
+  for x in square_size..frame.board_width by square_size {
+    lines.push("<line x1=\"{x}\" x2=\"{x}\" y2=\"{frame.board_height}\"/>")
+  }
+
+  for y in square_size..frame.board_height by square_size {
+    lines.push("<line y1=\"{y}\" y2=\"{y}\" x2=\"{frame.board_width}\"/>")
+  }
+
+  lines
+}
+
+fn buildings(town: Town) -> List<Html> { town.buildings().map(spot => building(town, spot)) }
+
+// A building shows its number, or else its windows.
+fn building(town: Town, spot: Spot) -> Html {
+  x = spot.x * square_size
+  y = spot.y * square_size
+  style = (spot.x + 2 * spot.y) % 3  // Buildings that stand side by side differ.
+  front: Html = if town.number_at(spot) is some(number) {
+    "<text x=\"{x + 24}\" y=\"{y + 38}\" font-family=\"Verdana, 'DejaVu Sans', sans-serif\" font-size=\"24\" font-weight=\"bold\" fill=\"#fff\">{number}</text>"
+  } else {
+    "<use href=\"#windows{style}\" x=\"{x}\" y=\"{y}\"/>"
+  }
+
+  "<use href=\"#house{style}\" x=\"{x}\" y=\"{y}\"/>{front}\n"
+}
