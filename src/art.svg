@@ -10,4 +10,8 @@
 <g id="windows0"><path fill="#8f9ad6" d="M13 23h8v9h-8zM21 13h6v5h-6z"/><path fill="#171c40" d="M27 44V30a4 4 0 0 1 8 0v14z"/></g>
 <g id="windows1"><path fill="#a394d4" d="M12 20h6v8h-6zM30 20h6v8h-6zM22 11h4v6h-4z"/><path fill="#171c40" d="M20 44V34a4 4 0 0 1 8 0v10z"/></g>
 <g id="windows2"><path fill="#86aad6" d="M12 20h7v6h-7zM29 20h7v6h-7zM26 31h10v7H26z"/><path fill="#171c40" d="M12 31h8v13h-8z"/></g>
+<linearGradient id="fading"><stop stop-color="#ffd36b" stop-opacity=".5"/><stop offset="1" stop-color="#ffb347" stop-opacity=".22"/></linearGradient>
+<g id="beam" fill="url(#fading)"><rect y="-24" width="1" height="48" opacity=".6"/><rect y="-15" width="1" height="30" opacity=".6"/><rect y="-7" width="1" height="14"/></g>
+<radialGradient id="halo"><stop stop-color="#fffbe6"/><stop offset=".35" stop-color="#ffeeaa" stop-opacity=".85"/><stop offset=".6" stop-color="#ffd36b" stop-opacity=".3"/><stop offset="1" stop-color="#ffb347" stop-opacity="0"/></radialGradient>
+<g id="lamp"><circle cx="24" cy="22" r="44" fill="url(#halo)"/><path fill="#fff" stroke="#4a2c1c" stroke-width="1.8" stroke-linejoin="round" d="M15 14h18l-4 15H19z"/><path fill="#ffb627" d="M24 17c4 4 4 9 0 9s-4-5 0-9z"/><path fill="#4a2c1c" d="M12 14l10-7V4h4v3l10 7zM19 29h10l-3.5 4v8l4.5 3H18l4.5-3v-8z"/></g>
 </defs>

@@ -1,6 +1,7 @@
 // Draws a puzzle's pages in SVG. The shapes that they share are in art.svg.
 import markup
 import ./grid { Spot }
+import ./puzzle { Puzzle }
 import ./solver { Grade }
 import ./town { Town }
 
@@ -35,6 +36,39 @@ pub fn puzzle_page(town: Town, grade: Grade, seed: u64) -> Page {
     </g>
     <g fill="#2b3060">{frame.footer(instructions)}</g>
     """)
+}
+
+pub fn answer_page(puzzle: Puzzle, seed: u64) -> Page {
+  frame = Frame(puzzle.town)
+  lamps = puzzle.lamps.keys()
+  summary = "The answer has {lamps.size.with_noun("lamp", "lamps")}."
+  frame.page("""
+    <rect width="{frame.width}" height="{frame.height}" fill="#10142e"/>
+    {frame.banner(puzzle.grade, seed)}
+    <g transform="translate({frame.board_left} {frame.board_top})">
+    <rect width="{frame.board_width}" height="{frame.board_height}" fill="#5e3f3c"/>
+    {lamps.map(lamp => beams(puzzle.town, lamp))}
+    <g stroke="#3a2430" stroke-opacity=".3">{street_lines(frame)}</g>
+    {buildings(puzzle.town)}
+    <rect width="{frame.board_width}" height="{frame.board_height}" fill="none" stroke="#39427f" stroke-width="4"/>
+    {lamps.map(lantern)}
+    </g>
+    <g fill="#dfe2ff">{frame.footer([summary] + hardest_step(puzzle.grade))}</g>
+    """)
+}
+
+fn hardest_step(grade: Grade) -> List<Text> {
+  (first_line, second_line) = match grade {
+    :easy => ("a number needs all of its free sides,", "or already has all of its lamps.")
+    :medium => ("a dark square has just one place left", "from which it can be lit.")
+    :hard => (
+      "a lamp can't stand where it would at once leave",
+      "a number wrong, or a square with no way to be lit.",
+    )
+    :expert => ("a lamp can't stand where, a few steps later,", "it would lead to a broken rule.")
+  }
+
+  ["The hardest step is “{grade.step}”:", first_line, second_line]
 }
 
 // Returns an SVG file that has the pages side by side.
@@ -131,4 +165,28 @@ fn building(town: Town, spot: Spot) -> Html {
   }
 
   "<use href=\"#house{style}\" x=\"{x}\" y=\"{y}\"/>{front}\n"
+}
+
+// Draws a lamp's light from the middle of its square, in each direction, as far as it reaches.
+fn beams(town: Town, lamp: Spot) -> Html {
+  reach = town.reach(lamp)
+  x = lamp.x * square_size + square_size / 2
+  y = lamp.y * square_size + square_size / 2
+  rays = [
+    (0, reach.right - lamp.x),
+    (90, reach.bottom - lamp.y),
+    (180, lamp.x - reach.left),
+    (270, lamp.y - reach.top),
+  ]
+
+  Html.join(rays.map(((degrees, squares)) => beam(x, y, degrees, squares)))
+}
+
+fn beam(x: Int, y: Int, degrees: Int, squares: Int) -> Html {
+  length = squares * square_size + square_size / 2
+  "<use href=\"#beam\" transform=\"translate({x} {y}) rotate({degrees}) scale({length} 1)\"/>\n"
+}
+
+fn lantern(lamp: Spot) -> Html {
+  "<use href=\"#lamp\" x=\"{lamp.x * square_size}\" y=\"{lamp.y * square_size}\"/>\n"
 }

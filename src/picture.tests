@@ -1,4 +1,4 @@
-import ./sketch { sketch_of, town_of }
+import ./sketch { lamps_of, sketch_of, town_of }
 
 const example = "..*2* *.... 3*... *2.*#"
 
@@ -35,5 +35,31 @@ test "the puzzle's page shows the town, the grade and the seed, and no lamps" {
   svg = document([puzzle_page(town_of(example), :medium, 7)])
   expect sketch_of(town_in(svg), Set()) == example.replace("*", ".")
   expect svg.contains(">medium: last light · no. 7<")
-  expect not svg.contains("#lamp")
+  expect not svg.contains("#lamp") and not svg.contains("#beam")
+}
+
+fn example_puzzle() -> Puzzle { Puzzle.of(town_of(example)) else panic("it has one answer") }
+
+test "the answer's page shows the same town with its lamps" {
+  svg = document([answer_page(example_puzzle(), 7)])
+  lamps = Set.of(elements(svg, "<use href=\"#lamp").map(lamp => spot_of(lamp)))
+  expect sketch_of(town_in(svg), lamps) == example
+  expect svg.contains(">The answer has 6 lamps.<") and svg.contains("“last light”")
+}
+
+test "a lamp's beams end at the nearest building or edge" {
+  drawn = beams(town_of("..... ..#.. #.... ..... ..... ....."), Spot { x: 2, y: 2 })
+  expect drawn.text().lines().map(line => copy line.cut_text("translate").1 else "") == [
+    `(120 120) rotate(0) scale(120 1)"/>`,
+    `(120 120) rotate(90) scale(168 1)"/>`,
+    `(120 120) rotate(180) scale(72 1)"/>`,
+    `(120 120) rotate(270) scale(24 1)"/>`,
+  ]
+}
+
+test "two pages stand side by side" {
+  page = answer_page(example_puzzle(), 7)
+  svg = document([page, page])
+  expect attribute(svg, "width") == 2 * page.width and attribute(svg, "height") == page.height
+  expect svg.contains("<g transform=\"translate({page.width} 0)\">")
 }
