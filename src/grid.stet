@@ -1,7 +1,9 @@
 // A rectangle that holds a value for each square.
 
-// The upper limit only keeps a grid's area within what a List can hold.
-pub type Side = Int where 1 <= it <= 16_777_216
+// This limit only keeps a grid's area within what a List can hold.
+pub const max_side = 16_777_216
+
+pub type Side = Int where 1 <= it <= max_side
 
 // A square's column and row, counted from 0 at the top left. It may be outside a grid.
 pub data Spot { x: Int, y: Int }
