@@ -21,6 +21,11 @@ pub type Grid<T> { pub readonly width: Side, pub readonly height: Side, cells: L
   where cells.size == width * height
 
 pub fn filled<T: Copy>(width: Side, height: Side, value: T) -> Grid<T> {
+  claim result.width == width and result.height == height
+  claim every spot: Spot {
+    if result.contains(spot) { identical(result.at(spot), value) }
+  }
+
   Grid { width, height, cells: List.filled(width * height, value) }
 }
 
@@ -34,15 +39,30 @@ pub fn Grid.at(self, spot: Spot) -> read T {
 
 pub fn Grid.set(edit self, spot: Spot, take value: T) {
   require @contains(spot)
+  claim @width == old @width and @height == old @height
+  claim identical(@at(spot), old value)
+  claim every other: Spot {
+    if @contains(other) and other != spot { identical(@at(other), (old self).at(other)) }
+  }
 
   @cells[spot.y * @width + spot.x] = value
 }
 
 // Lists every square, in reading order.
 pub fn Grid.spots(self) -> List<Spot> {
+  claim every spot: Spot { result.has(spot) == @contains(spot) }
+
   var spots = List<Spot>()
   for y in 0..@height {
-    for x in 0..@width { spots.push(Spot { x, y }) }
+    invariant every spot: Spot { spots.has(spot) == (@contains(spot) and spot.y < y) }
+
+    for x in 0..@width {
+      invariant every spot: Spot {
+        spots.has(spot) == (@contains(spot) and (spot.y < y or (spot.y == y and spot.x < x)))
+      }
+
+      spots.push(Spot { x, y })
+    }
   }
 
   spots
