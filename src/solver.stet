@@ -1,4 +1,5 @@
 // Finds lamps as a reader would, by steps that never guess.
+import ./answer { is_answer }
 import ./grid { Grid, Spot }
 import ./town { Town }
 
@@ -19,12 +20,25 @@ pub data Contradiction {}
 // How far the solver got. The town is solved if no square is undecided.
 pub data Progress { lamps: Set<Spot>, undecided: List<Spot> }
 
+pub spec fn Progress.agrees_with(self, lamps: Set<Spot>) -> Bool {
+  every spot: Spot { @undecided.has(spot) or @lamps.has(spot) == lamps.has(spot) }
+}
+
 // Takes every step that the grade allows. The order of the steps doesn't affect the result.
 pub fn solve(town: Town, grade: Grade) -> Progress {
+  // No step is a guess: every answer agrees with each square that was decided.
+  claim every lamps: Set<Spot> {
+    if is_answer(town, lamps) { succeeds and result.agrees_with(lamps) }
+  }
+
   solver = Solver(town, grade)
   var sheet = Sheet(town)
   solver.settle(edit sheet)
   loop {
+    invariant every lamps: Set<Spot> {
+      if is_answer(town, lamps) { solver.is_possible(sheet.marks, lamps) }
+    }
+
     // Blocking is a what-if of no rounds. It's much quicker, so it goes first.
     if grade is :hard | :expert and solver.rule_out_lamps(edit sheet, 0) { continue }
     if grade is :expert and solver.rule_out_lamps(edit sheet, what_if_rounds) { continue }
@@ -51,16 +65,44 @@ pub fn is_solvable(town: Town, grade: Grade) -> Bool {
 // Neither a lit square nor a crossed one can hold a lamp. A crossed street still needs light.
 type Mark = open | lamp | lit | crossed
 
+spec fn allows(marks: Grid<Mark>, lamps: Set<Spot>) -> Bool {
+  every spot: Spot {
+    if marks.contains(spot) and marks.at(spot) is not :open {
+      lamps.has(spot) == (marks.at(spot) is :lamp)
+    }
+  }
+}
+
 // The pencil marks so far, and the squares whose rule is worth another look because of them.
 type Sheet { marks: Grid<Mark>, to_review: List<Spot> }
 
 fn Sheet.new(town: Town) -> Sheet {
+  claim result.marks.width == town.squares.width and result.marks.height == town.squares.height
+  claim every lamps: Set<Spot> {
+    if is_answer(town, lamps) { allows(result.marks, lamps) }
+  }
+
   var marks = grid.filled(town.squares.width, town.squares.height, Mark.crossed)
-  for street in town.streets() { marks.set(street, :open) }
+  streets = town.streets()
+  for at, street in streets {
+    invariant marks.width == town.squares.width and marks.height == town.squares.height
+    invariant every spot: Spot {
+      if marks.contains(spot) { marks.at(spot) is not :lamp }
+    }
+
+    invariant every done in streets[..at] { marks.at(done) is :open }
+
+    marks.set(street, :open)
+  }
+
   Sheet { marks, to_review: town.squares.spots() }
 }
 
 fn Sheet.marked(self, mark: Mark) -> List<Spot> {
+  claim every spot: Spot {
+    result.has(spot) == (@marks.contains(spot) and @marks.at(spot) == mark)
+  }
+
   @marks.spots().filter(spot => @marks.at(spot) == mark)
 }
 
@@ -74,14 +116,48 @@ type Finding { spot: Spot, has_lamp: Bool }
 // `places` lists where the lamps that matter to each square could stand: in sight of a street, or
 // beside a building.
 type Solver { town: Town, grade: Grade, places: Grid<List<Spot>> }
+  claim @places.width == @town.squares.width and @places.height == @town.squares.height
+  claim every spot: Spot {
+    if @places.contains(spot) { are_places(@town, spot, @places.at(spot)) }
+  }
+
+spec fn are_places(town: Town, square: Spot, places: [Spot]) -> Bool {
+  (every place in places { town.is_street(place) })
+    and if town.is_street(square) {
+      every spot: Spot { places.has(spot) == town.sees(square, spot) }
+    } else {
+      every lamps: Set<Spot> {
+        if is_answer(town, lamps) and town.number_at(square) is some(number) {
+          places.count(place => lamps.has(place)) == number
+        }
+      }
+    }
+}
+
+// The lamps are an answer, and the marks haven't ruled it out. Every step keeps this true.
+spec fn Solver.is_possible(self, marks: Grid<Mark>, lamps: Set<Spot>) -> Bool {
+  marks.width == @places.width
+    and marks.height == @places.height
+    and is_answer(@town, lamps)
+    and allows(marks, lamps)
+}
+
+fn places_for(town: Town, square: Spot) -> List<Spot> {
+  claim are_places(town, square, result)
+
+  if town.is_street(square) { town.lit_by(square) } else { town.streets_beside(square) }
+}
 
 fn Solver.new(town: Town, grade: Grade) -> Solver {
+  claim identical(result.town, town)
+
   var places = grid.filled(town.squares.width, town.squares.height, List<Spot>())
-  for spot in town.squares.spots() {
-    places.set(
-      spot,
-      if town.is_street(spot) { town.lit_by(spot) } else { town.streets_beside(spot) },
-    )
+  spots = town.squares.spots()
+  for at, spot in spots {
+    invariant places.width == town.squares.width and places.height == town.squares.height
+    invariant every done in spots[..at] { are_places(town, done, places.at(done)) }
+
+    places.set(spot, places_for(town, spot))
   }
 
   Solver { town, grade, places }
@@ -90,6 +166,10 @@ fn Solver.new(town: Town, grade: Grade) -> Solver {
 // Crosses out each square where a lamp would break a rule within this many rounds, and takes the
 // easier steps that follow. Returns true if it found any.
 fn Solver.rule_out_lamps(self, edit sheet: Sheet, rounds: Size) -> Bool {
+  claim every lamps: Set<Spot> {
+    if @is_possible((old sheet).marks, lamps) { succeeds and @is_possible(sheet.marks, lamps) }
+  }
+
   var found_any = false
   for spot in sheet.marked(:open) {
     if sheet.marks.at(spot) is :open and @is_lamp_refuted(sheet, spot, rounds) {
@@ -103,6 +183,10 @@ fn Solver.rule_out_lamps(self, edit sheet: Sheet, rounds: Size) -> Bool {
 }
 
 fn Solver.is_lamp_refuted(self, sheet: Sheet, lamp: Spot, rounds: Size) -> Bool {
+  claim every lamps: Set<Spot> {
+    if result and @is_possible(sheet.marks, lamps) { not lamps.has(lamp) }
+  }
+
   var trial = copy sheet
   {
     @place_lamp(edit trial, lamp)
@@ -117,11 +201,19 @@ fn Solver.is_lamp_refuted(self, sheet: Sheet, lamp: Spot, rounds: Size) -> Bool 
 
 // Takes counting and last-light steps until there are none left.
 fn Solver.settle(self, edit sheet: Sheet) {
+  claim every lamps: Set<Spot> {
+    if @is_possible((old sheet).marks, lamps) { succeeds and @is_possible(sheet.marks, lamps) }
+  }
+
   while not sheet.to_review.is_empty() { @take_round(edit sheet) }
 }
 
 // Takes all the steps that can be seen on the sheet now, but none that only follow from those.
 fn Solver.take_round(self, edit sheet: Sheet) {
+  claim every lamps: Set<Spot> {
+    if @is_possible((old sheet).marks, lamps) { succeeds and @is_possible(sheet.marks, lamps) }
+  }
+
   findings = @review(sheet)
   sheet.to_review.clear()
   for finding in findings {
@@ -134,6 +226,12 @@ fn Solver.take_round(self, edit sheet: Sheet) {
 }
 
 fn Solver.review(self, sheet: Sheet) -> List<Finding> {
+  claim every lamps: Set<Spot> {
+    if @is_possible(sheet.marks, lamps) {
+      succeeds and every finding in result { lamps.has(finding.spot) == finding.has_lamp }
+    }
+  }
+
   var findings = List<Finding>()
   for spot in sheet.to_review {
     forced = @forced_by(sheet, spot) else continue
@@ -148,23 +246,52 @@ fn Solver.review(self, sheet: Sheet) -> List<Finding> {
 // Returns true if this square's rule needs a lamp on all of its open places, false if it allows one
 // on none of them, and none if it leaves a choice.
 fn Solver.forced_by(self, sheet: Sheet, spot: Spot) -> Bool? {
+  claim every lamps: Set<Spot> {
+    if @is_possible(sheet.marks, lamps) {
+      succeeds
+        and if result is some(forced) { is_forced(sheet.marks, @places.at(spot), forced, lamps) }
+    }
+  }
+
   if @town.number_at(spot) is some(number) { return counting(sheet, @places.at(spot), number) }
 
   is_dark = @town.is_street(spot) and sheet.marks.at(spot) is :open | :crossed
   if is_dark and @grade is not :easy { last_light(sheet, @places.at(spot)) } else { none }
 }
 
+spec fn is_forced(marks: Grid<Mark>, places: [Spot], has_lamp: Bool, lamps: Set<Spot>) -> Bool {
+  every place in places {
+    if marks.contains(place) and marks.at(place) is :open { lamps.has(place) == has_lamp }
+  }
+}
+
 // A number that has all its lamps gets no more, and one that needs every open side gets them all.
 fn counting(sheet: Sheet, sides: [Spot], number: Int) -> Bool? {
-  lamps = sheet.count(sides, :lamp)
-  open = sheet.count(sides, :open)
-  if lamps > number or lamps + open < number { fail Contradiction {} }
+  claim every lamps: Set<Spot> {
+    if allows(sheet.marks, lamps)
+        and (every side in sides { sheet.marks.contains(side) })
+        and sides.count(side => lamps.has(side)) == number {
+      succeeds and if result is some(forced) { is_forced(sheet.marks, sides, forced, lamps) }
+    }
+  }
 
-  if lamps == number { false } else if lamps + open == number { true } else { none }
+  placed = sheet.count(sides, :lamp)
+  open = sheet.count(sides, :open)
+  if placed > number or placed + open < number { fail Contradiction {} }
+
+  if placed == number { false } else if placed + open == number { true } else { none }
 }
 
 // A dark square that only one place can still light needs a lamp there.
 fn last_light(sheet: Sheet, in_sight: [Spot]) -> Bool? {
+  claim every lamps: Set<Spot> {
+    if allows(sheet.marks, lamps)
+        and (every spot in in_sight { sheet.marks.contains(spot) })
+        and any spot in in_sight { lamps.has(spot) } {
+      succeeds and if result is some(forced) { is_forced(sheet.marks, in_sight, forced, lamps) }
+    }
+  }
+
   possible = in_sight.count(spot => sheet.marks.at(spot) is :open | :lamp)
   if possible == 0 { fail Contradiction {} }
 
@@ -172,6 +299,12 @@ fn last_light(sheet: Sheet, in_sight: [Spot]) -> Bool? {
 }
 
 fn Solver.place_lamp(self, edit sheet: Sheet, lamp: Spot) {
+  claim every lamps: Set<Spot> {
+    if @is_possible((old sheet).marks, lamps) and lamps.has(lamp) {
+      succeeds and @is_possible(sheet.marks, lamps)
+    }
+  }
+
   match sheet.marks.at(lamp) {
     :lamp => return
     :lit | :crossed => fail Contradiction {}
@@ -185,6 +318,12 @@ fn Solver.place_lamp(self, edit sheet: Sheet, lamp: Spot) {
 }
 
 fn Solver.cross_out(self, edit sheet: Sheet, spot: Spot) {
+  claim every lamps: Set<Spot> {
+    if @is_possible((old sheet).marks, lamps) and not lamps.has(spot) {
+      succeeds and @is_possible(sheet.marks, lamps)
+    }
+  }
+
   match sheet.marks.at(spot) {
     :lamp => fail Contradiction {}
     :lit | :crossed => {}
