@@ -16,6 +16,12 @@ pub const max_towns = 1000
 // Returns none if none of the towns that it tried gave such a puzzle.
 pub fn make(request: Request) -> Puzzle? {
   require request.symmetry.fits(request.width, request.height)
+  claim if result is some(made) {
+    made.grade == request.grade
+      and made.town.squares.width == request.width
+      and made.town.squares.height == request.height
+      and request.symmetry.holds(made.town)
+  }
 
   var rng = random.new(request.seed)
   for _ in 0..max_towns {

@@ -9,6 +9,14 @@ pub type Puzzle {
   pub readonly lamps: Set<Spot>,
   pub readonly grade: Grade,
 }
+  claim answer.is_answer(@town, @lamps)
+
+  // A reader who keeps the rules can't end up with an answer other than the printed one.
+  claim every other: Set<Spot> {
+    if answer.is_answer(@town, other) { other == @lamps }
+  }
+
+  claim solver.has_grade(@town, @grade)
 
 // Returns none unless the solver finds all of the town's lamps, and they pass the answer's check.
 pub fn Puzzle.of(town: Town) -> Puzzle? {

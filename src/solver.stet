@@ -48,8 +48,17 @@ pub fn solve(town: Town, grade: Grade) -> Progress {
   Progress { lamps: Set.of(sheet.marked(:lamp)), undecided: sheet.marked(:open) }
 }
 
+// This grade's steps solve the town, and no easier grade's do.
+pub spec fn has_grade(town: Town, grade: Grade) -> Bool {
+  is_solvable(town, grade) and every easier: Grade {
+    if Int(easier) < Int(grade) { not is_solvable(town, easier) }
+  }
+}
+
 // Returns the easiest grade whose steps solve the town, or none if no grade's do.
 pub fn grade_of(town: Town) -> Grade? {
+  claim if result is some(grade) { has_grade(town, grade) }
+
   for grade in Grade.all {
     if is_solvable(town, grade) { return grade }
   }

@@ -23,7 +23,25 @@ pub fn Symmetry.matching(self, town: Town, spot: Spot) -> List<Spot> {
   }
 }
 
+// Turning or flipping the town puts each street on a street.
+pub spec fn Symmetry.holds(self, town: Town) -> Bool {
+  last_x = town.squares.width - 1
+  last_y = town.squares.height - 1
+  every spot: Spot {
+    if town.is_street(spot) {
+      match self {
+        :half_turn => town.is_street(Spot { x: last_x - spot.x, y: last_y - spot.y })
+        :quarter_turn => last_x == last_y and town.is_street(Spot { x: last_y - spot.y, y: spot.x })
+        :mirror => town.is_street(Spot { ..spot, x: last_x - spot.x })
+          and town.is_street(Spot { ..spot, y: last_y - spot.y })
+      }
+    }
+  }
+}
+
 pub fn Symmetry.check(self, town: Town) -> Bool {
+  claim if result { @holds(town) }
+
   @fits(town.squares.width, town.squares.height)
     and town.streets().all(street => @matching(town, street).all(spot => town.is_street(spot)))
 }
