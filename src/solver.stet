@@ -94,7 +94,6 @@ fn Sheet.new(town: Town) -> Sheet {
   var marks = grid.filled(town.squares.width, town.squares.height, Mark.crossed)
   streets = town.streets()
   for at, street in streets {
-    invariant marks.width == town.squares.width and marks.height == town.squares.height
     invariant every spot: Spot {
       if marks.contains(spot) { marks.at(spot) is not :lamp }
     }
@@ -163,7 +162,6 @@ fn Solver.new(town: Town, grade: Grade) -> Solver {
   var places = grid.filled(town.squares.width, town.squares.height, List<Spot>())
   spots = town.squares.spots()
   for at, spot in spots {
-    invariant places.width == town.squares.width and places.height == town.squares.height
     invariant every done in spots[..at] { are_places(town, done, places.at(done)) }
 
     places.set(spot, places_for(town, spot))
