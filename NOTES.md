@@ -3,6 +3,8 @@
 ## Open questions
 - The spec names no grades. There are four here, one for each kind of step that the solver knows.
 - "Symmetrically" is read as a rule for the buildings alone. Numbers and lamps needn't be symmetric.
+- The spec gives no sizes. A side under 3 is refused, since a building there would often cut the town
+  in two.
 
 ## Rules that must always hold
 1. In the answer, every street square is lit, no lamp lights another and every number is exact.
@@ -11,3 +13,15 @@
 4. The town has the size that I asked for, and its buildings have the symmetry that I asked for.
 5. The pictures show that very puzzle and its answer, and the puzzle's picture gives no lamp away.
 6. The same seed and options give me the same puzzle again.
+
+## Other rules
+- About 22% of the squares are buildings. No four of them form a solid square, and all the streets
+  are connected.
+- Numbers are removed until the grade's steps can spare no more of them, even if the grade's own step
+  is needed sooner. If it's still not needed by then, the search starts a new town.
+- The search gives up after 1,000 towns. It never settles for an easier grade.
+- A side can be up to 16,777,216, which only keeps the arithmetic in range. Time grows with the square
+  of the area, so it runs out long before that.
+- A picture replaces any file of that name. If `--puzzle` and `--answer` are one file, it gets the
+  puzzle, and the command exits with 2.
+- The size, the grade and the seed are reported on standard error.

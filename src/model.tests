@@ -1,4 +1,4 @@
-// A slow, plain version of the puzzle and its steps, written from README.md's words. It reads a
+// A slow, plain version of the puzzle and its steps, as README.md describes them. It reads a
 // sketch (see sketch.tests), and shares no logic with the program.
 
 // A square is its position in `symbols`, which is the sketch without its spaces.
