@@ -21,7 +21,7 @@
   is needed sooner. If it's still not needed by then, the search starts a new town.
 - The search gives up after 1,000 towns. It never settles for an easier grade.
 - A side can be up to 16,777,216, which only keeps the arithmetic in range. Time grows with the square
-  of the area, so it runs out long before that.
+  of the area, so a few hundred is already too slow, and tens of thousands runs out of memory.
 - A picture replaces any file of that name. If `--puzzle` and `--answer` are one file, it gets the
   puzzle, and the command exits with 2.
 - The size, the grade and the seed are reported on standard error.
