@@ -29,6 +29,18 @@ test "any seed gives a puzzle of the requested kind" (seed: u64, grade: Grade, s
   expect layout.are_streets_connected(puzzle.town) and not layout.has_solid_block(puzzle.town)
 }
 
+// A puzzle has no number to spare, so it takes longer chains of steps than a random town does.
+test "by the model, any seed's puzzle needs just the requested steps" (seed: u64, grade: Grade) {
+  puzzle = made(Request { ..square_request(7, grade, seed), height: 6 })
+  model = Model(sketch_of(puzzle.town, Set()))
+  spots = puzzle.town.squares.spots()
+  for tried in Grade.all {
+    undecided = model.undecided(Int(tried) + 1).map(square => spots[square])
+    expect solver.solve(puzzle.town, tried).undecided == undecided
+    expect undecided.is_empty() == (Int(tried) >= Int(grade))
+  }
+}
+
 test "no number can be spared" {
   puzzle = made(square_request(8, each(Grade.all), 1))
   for building in puzzle.town.buildings() {

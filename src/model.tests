@@ -102,7 +102,7 @@ fn Model.is_refuted(self, pencil: Pencil, lamp: Int, rounds: Int) -> Bool {
 
 // Returns the squares that are left undecided by the first `kinds` kinds of step. The town has to
 // have an answer.
-pub fn Model.undecided(self, kinds: Int) -> List<Int> {
+pub fn Model.undecided(self, kinds: Int, what_if_rounds: Int = 3) -> List<Int> {
   var pencil = Pencil {}
   loop {
     open = @open(pencil)
@@ -110,7 +110,8 @@ pub fn Model.undecided(self, kinds: Int) -> List<Int> {
     if @open(pencil) != open { continue }
     if kinds <= 2 { return open }
 
-    refuted = open.filter(lamp => @is_refuted(pencil, lamp, if kinds == 3 { 0 } else { 3 }))
+    rounds = if kinds == 3 { 0 } else { what_if_rounds }
+    refuted = open.filter(lamp => @is_refuted(pencil, lamp, rounds))
     if refuted.is_empty() { return open }
     pencil.crosses.extend(refuted)
   }

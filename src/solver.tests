@@ -32,6 +32,29 @@ test "a what-if is used only at expert" {
   expect grade_of(town_of(sketch)) == :expert
 }
 
+// Hardly any random town tells these depths apart, so the ones in the next two tests were searched
+// for. The model confirms how many rounds each one needs.
+fn rounds_needed(sketch: Str) -> Int? {
+  [0, 1, 2, 3, 4].first_where(rounds => Model(sketch).undecided(4, rounds).is_empty())
+}
+
+test "a what-if looks as far as three rounds ahead" {
+  (rounds, sketch) = each(
+    (1, "*.1 1.* .*."),
+    (2, ".*. .2* *.1 .*."),
+    (3, ".#*.. ..2*1 *.... #*2.* ..*1."),
+    (3, "#...* *.2*. 1.*.1 .*2.* *...#"),
+  )
+  expect rounds_needed(sketch) == rounds
+  expect solves(sketch, :expert) and grade_of(town_of(sketch)) == :expert
+}
+
+test "a town that needs a fourth round has no grade, though it has just one answer" {
+  sketch = "*...# .1*1. ....* .#.0. 1*..."
+  expect rounds_needed(sketch) == 4 and Model(sketch).answers().size == 1
+  expect grade_of(town_of(sketch)) is none
+}
+
 test "a town with no answer or with several has no grade" {
   expect grade_of(town_of(each("2.", ".1.", "..", "... .#. ..."))) is none
 }
