@@ -56,6 +56,31 @@ test "a seed repeats its puzzle, and another seed gives another" {
   expect sketches[0] == sketches[1] and sketches[0] != sketches[2]
 }
 
+fn sketch_made(width: Side, height: Side, symmetry: Symmetry, grade: Grade, seed: u64) -> Text {
+  puzzle = made(Request { width, height, symmetry, grade, seed })
+  sketch_of(puzzle.town, puzzle.lamps)
+}
+
+// These are what the first version made. A page that's in print can only get its answer from its
+// seed, so if one of them differs, mend the search and leave the table alone.
+test sketch_made {
+  7, 6, :half_turn, :easy, 7                      => "*1.*3*. ..*4*.. .#.*#.. ..#..#. ..*#.*. .*2.*3*"
+  6, 6, :quarter_turn, :easy, 7                   => ".*3*.. *3*.#* ....*3 #....* *2..1. .*.#*."
+  5, 7, :mirror, :easy, 7                         => ".*... *2.#* ##.#2 ....* ##.## *3*2* .*..."
+  7, 6, :half_turn, :medium, 7                    => "*1.*3*. ..*4*.. .0.*#.. ..1..#. ..*#.*. .*#.*3*"
+  6, 6, :quarter_turn, :medium, 7                 => ".*3*.. ..*2.* *1..*# 2..*2. *.0..* .*.1*."
+  5, 7, :mirror, :medium, 7                       => ".*... *3*#. .###. ....* .010. .2*#. .*..."
+  7, 6, :half_turn, :hard, 7                      => "......* 2*2*2*. *..1..0 #.*#*.. *.2*3.0 ....*.."
+  6, 6, :quarter_turn, :hard, 7                   => ".*3*.. ..*2.* *1..*# #..*2. *.0..* .*.#*."
+  5, 7, :mirror, :hard, 7                         => "....* *.2*. 1.*.# 1*..# #...0 *.0.. ....*"
+  7, 6, :half_turn, :expert, 7                    => "......* 2*2*2*. *..#..0 #.*#*.. *.#*3.# ....*.."
+  6, 6, :quarter_turn, :expert, 7                 => "*11.*. ..*..0 .*...1 0....* 1..*.. *..#0."
+  5, 7, :mirror, :expert, 7                       => ".*... *2#1. ..1*. ....* .*1.. .2##. .*..."
+  5, 5, :half_turn, :medium, 0                    => "*...0 .1*.1 ....* #..0. 1*..."
+  5, 5, :half_turn, :medium, 4294967303           => "1#..* *...1 .*... #..*. ..*2#"
+  5, 5, :half_turn, :medium, 18446744073709551615 => "...*2 1*.#* ..*.. *#.*1 2*..."
+}
+
 test "it gives up on a town that's too small for the grade" {
   expect make(square_request(3, :expert, 1)) is none
 }
