@@ -1,3 +1,6 @@
+import ./board { Board, boards_in }
+import ./drawing { Bounds, Drawing }
+import ./maker { Request }
 import ./sketch { lamps_of, sketch_of, town_of }
 
 const example = "..*2* *.... 3*... *2.*#"
@@ -62,4 +65,71 @@ test "two pages stand side by side" {
   svg = document([page, page])
   expect attribute(svg, "width") == 2 * page.width and attribute(svg, "height") == page.height
   expect svg.contains("<g transform=\"translate({page.width} 0)\">")
+}
+
+// The rest of these tests read each page as a viewer would, for towns that are tiny, wide, tall and
+// square, and narrower and wider than the title.
+fn each_puzzle() -> Puzzle {
+  (width, height, grade) =
+    each((3, 3, Grade.easy), (14, 4, Grade.medium), (5, 12, Grade.hard), (9, 9, Grade.expert))
+  maker.make(Request { width, height, symmetry: :half_turn, grade, seed: u64(each(0..2)) })
+    else panic("there are such puzzles")
+}
+
+const longest_seed = u64.max_value()
+
+fn puzzle_drawing(puzzle: Puzzle) -> Drawing {
+  Drawing(document([puzzle_page(puzzle.town, puzzle.grade, longest_seed)]))
+}
+
+fn answer_drawing(puzzle: Puzzle) -> Drawing {
+  Drawing(document([answer_page(puzzle, longest_seed)]))
+}
+
+fn each_drawing(puzzle: Puzzle) -> Drawing {
+  if each(false, true) { answer_drawing(puzzle) } else { puzzle_drawing(puzzle) }
+}
+
+fn board_of(drawing: Drawing) -> Board {
+  [board] = boards_in(drawing) else panic("a page has one board")
+  board
+}
+
+test "a viewer sees the town on both pages, and its lamps on the answer's alone" {
+  puzzle = each_puzzle()
+  expect board_of(puzzle_drawing(puzzle)).sketch() == sketch_of(puzzle.town, Set())
+  expect board_of(answer_drawing(puzzle)).sketch() == sketch_of(puzzle.town, puzzle.lamps)
+}
+
+test "the frame fits the town exactly, and lines divide it into squares" {
+  puzzle = each_puzzle()
+  board = board_of(each_drawing(puzzle))
+  frame = board.frame
+  expect frame.width() == 48 * puzzle.town.squares.width
+  expect frame.height() == 48 * puzzle.town.squares.height
+
+  var expected = Set<Bounds>()
+  for x in frame.left + 48..frame.right by 48 {
+    expected.add(Bounds { ..frame, left: x, right: x })
+  }
+
+  for y in frame.top + 48..frame.bottom by 48 {
+    expected.add(Bounds { ..frame, top: y, bottom: y })
+  }
+
+  expect Set.of(board.shapes.filter(shape => shape.kind is :line).map(line => line.bounds))
+    == expected
+}
+
+test "nothing is drawn off the page, and no caption runs into the board or another caption" {
+  page = each_drawing(each_puzzle())
+  frame = board_of(page).frame
+  expect page.shapes.all(shape => page.bounds.encloses(shape.bounds))
+  expect frame.left == page.bounds.right - frame.right
+
+  captions = page.shapes.filter(shape => shape.kind is :text and shape.text.size > 1)
+  for caption in captions {
+    expect not caption.bounds.overlaps(frame)
+    expect captions.count(other => other.bounds.overlaps(caption.bounds)) == 1
+  }
 }
