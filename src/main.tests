@@ -1,5 +1,8 @@
 // These tests run the real main on a simulated machine.
 import server/scenarios { CommandResult, check_all_or_nothing, read_file, run_command }
+import ./board { boards_in }
+import ./drawing { Drawing }
+import ./model { Model }
 
 fn with_tool(scene: fn()) { scenarios.run(main, autostart: false, scene) }
 
@@ -21,6 +24,28 @@ test "it prints the requested puzzle beside its answer" with scenarios {
         stdout: picture.document(pages_for(request)),
         stderr: "light-every-street: made one 6 by 5 hard puzzle (blocking) from seed 9\n",
       }
+  })
+}
+
+test "a reader who solves the printed puzzle gets the printed answer" with scenarios {
+  grade = each(Grade.all)
+  with_tool(() => {
+    printed = Drawing(run_command("--width 6 --height 4 --grade {grade.name} --seed 2").stdout)
+    [puzzle, answer] = boards_in(printed) else panic("there are two boards")
+    expect puzzle.frame.right < answer.frame.left
+    expect printed.shapes.all(shape => printed.bounds.encloses(shape.bounds))
+    expect puzzle.sketch() == answer.sketch().replace("*", ".")
+
+    model = Model(puzzle.sketch())
+    expect model.answers() == [Model(answer.sketch()).lamps()]
+    kinds_needed = [1, 2, 3, 4].first_where(kinds => model.undecided(kinds).is_empty())
+    expect kinds_needed == Int(grade) + 1
+  })
+}
+
+test "without a seed, each run makes another puzzle" with scenarios {
+  with_tool(() => {
+    expect run_command("--width 6").stdout != run_command("--width 6").stdout
   })
 }
 
@@ -62,6 +87,8 @@ test "wrong options are refused" with scenarios {
     "--width 16777217",
     "--seed -1",
     "--grade brutal",
+    "--height 2",
+    "--symmetry none",
     "--height 7 --symmetry quarter-turn",
   )
   with_tool(() => {

@@ -14,6 +14,9 @@ fn Model.is_street(self, square: Int) -> Bool { @symbols[square] is '.' | '*' }
 
 fn Model.streets(self) -> List<Int> { @squares().filter(square => @is_street(square)) }
 
+// Lists the lamps that are drawn in the sketch.
+pub fn Model.lamps(self) -> List<Int> { @squares().filter(square => @symbols[square] == '*') }
+
 fn Model.sees(self, a: Int, b: Int) -> Bool {
   in_row = a / @width == b / @width
   if not in_row and a % @width != b % @width { return false }

@@ -1,5 +1,6 @@
+import colors { Color }
 import ./board { Board, boards_in }
-import ./drawing { Bounds, Drawing }
+import ./drawing { Bounds, Drawing, Shape }
 import ./maker { Request }
 import ./sketch { lamps_of, sketch_of, town_of }
 
@@ -132,4 +133,104 @@ test "nothing is drawn off the page, and no caption runs into the board or anoth
     expect not caption.bounds.overlaps(frame)
     expect captions.count(other => other.bounds.overlaps(caption.bounds)) == 1
   }
+}
+
+test "on the answer's page, beams cover every street and touch no building" {
+  puzzle = each_puzzle()
+  board = board_of(answer_drawing(puzzle))
+  light = board.shapes.filter(shape => shape.part == "beam").map(shape => shape.bounds)
+  expect light.all(beam => board.frame.encloses(beam))
+  for spot in puzzle.town.squares.spots() {
+    square = board.square(spot)
+    if puzzle.town.is_street(spot) {
+      // A lamp's beams start at the middle of its square, so there it takes two of them.
+      middle = square.left + 24
+      halves = [Bounds { ..square, right: middle }, Bounds { ..square, left: middle }]
+      expect halves.all(half => light.any(beam => beam.encloses(half)))
+    } else {
+      expect not light.any(beam => beam.overlaps(square))
+    }
+  }
+}
+
+test "on the puzzle's page, every street is blank" {
+  puzzle = each_puzzle()
+  board = board_of(puzzle_drawing(puzzle))
+  marks = board.shapes.filter(shape => not shape.bounds.encloses(board.frame))
+  for street in puzzle.town.streets() {
+    expect not marks.any(mark => mark.bounds.overlaps(board.square(street)))
+  }
+}
+
+fn is_solid(shape: Shape) -> Bool {
+  shape.kind is :rect and shape.is_filled and shape.color is not none and shape.opacity == 1.0
+}
+
+// From 0 for black to 1 for white.
+fn lightness(color: Color?) -> F64 { (color else panic("this has no color")).to_oklab().0 }
+
+// Returns how much lighter a shape makes the solid color that's behind it.
+fn Drawing.contrast(self, at: Int) -> F64 {
+  shape = @shapes[at]
+  behind = @shapes[..at].last_where(
+    other => is_solid(other) and other.bounds.encloses(shape.bounds)
+  ) else panic("the page has a background")
+  (lightness(shape.color) - lightness(behind.color)) * shape.opacity
+}
+
+test "nothing is painted over, and every text and line stands out from its background" {
+  page = each_drawing(each_puzzle())
+  for at, shape in page.shapes {
+    expect not page.shapes[at + 1..].any(
+      later => is_solid(later) and later.bounds.encloses(shape.bounds)
+    )
+    if shape.kind is :text { expect page.contrast(at).abs() > 0.5 }
+    if shape.kind is :line { expect page.contrast(at).abs() > 0.02 }
+  }
+}
+
+test "the answer glows: each beam and each lamp lightens the street" {
+  puzzle = each_puzzle()
+  page = answer_drawing(puzzle)
+  for at, shape in page.shapes {
+    if shape.part == "beam" { expect page.contrast(at) > 0.1 }
+  }
+
+  board = board_of(page)
+  halos = board.shapes.filter(shape => shape.part == "lamp" and shape.kind is :circle)
+  expect halos.all(halo => lightness(halo.color) * halo.opacity > 0.9)
+  for lamp in puzzle.lamps {
+    expect halos.count(halo => halo.bounds.encloses(board.square(lamp))) == 1
+  }
+}
+
+// Returns the page's words, apart from the numbers on its buildings, from the top down.
+fn captions_of(page: Drawing) -> Text {
+  frame = board_of(page).frame
+  captions = page.shapes.filter(shape => shape.kind is :text and not frame.encloses(shape.bounds))
+  captions.sorted_by(caption => caption.bounds.top).map(caption => copy caption.text).join(" ")
+}
+
+// The name of each grade's step, and what the answer's page says of it, as in README.md's table.
+table step_of(grade: Grade) -> (Str, Str) {
+  :easy   => ("counting", "a number needs all of its free sides, or already has all of its lamps.")
+  :medium => ("last light", "a dark square has just one place left from which it can be lit.")
+  :hard   => ("blocking", "a lamp can't stand where it would at once leave a number wrong, or a square with no way to be lit.")
+  :expert => ("what if", "a lamp can't stand where, a few steps later, it would lead to a broken rule.")
+}
+
+test "each page names its own grade and seed, and gives the rules or explains its hardest step" {
+  puzzle = each_puzzle()
+  (step, reasoning) = step_of(puzzle.grade)
+  heading = "Light Every Street {puzzle.grade.name}: {step} · no. 18446744073709551615"
+  expect captions_of(puzzle_drawing(puzzle))
+    == [
+      heading,
+      "Draw lamps in the streets until every street square is lit.",
+      "A lamp shines along its row and column until a building stops it.",
+      "No lamp may shine on another.",
+      "A number counts the lamps directly beside it, not diagonally.",
+    ].join(" ")
+  expect captions_of(answer_drawing(puzzle))
+    == "{heading} The answer has {puzzle.lamps.size} lamps. The hardest step is “{step}”: {reasoning}"
 }
