@@ -5,6 +5,8 @@
 - "Symmetrically" is read as a rule for the buildings alone. Numbers and lamps needn't be symmetric.
 - The spec gives no sizes. A side under 3 is refused, since a building there would often cut the town
   in two.
+- Should a small town be held closer to 22% buildings? Mirrored, a 5 by 7 one can have 11% and a 5 by
+  5 one 48%. That's left as it is, since a change would give printed seeds other puzzles (rule 6).
 
 ## Rules that must always hold
 1. In the answer, every street square is lit, no lamp lights another and every number is exact.
@@ -12,11 +14,12 @@
 3. I get the grade that I asked for: its kind of step is enough, and the easier kinds are not.
 4. The town has the size that I asked for, and its buildings have the symmetry that I asked for.
 5. The pictures show that very puzzle and its answer, and the puzzle's picture gives no lamp away.
-6. The same seed and options give me the same puzzle again.
+6. The same seed and options give me the same puzzle again, in later versions too.
 
 ## Other rules
-- About 22% of the squares are buildings. No four of them form a solid square, and all the streets
-  are connected.
+- Buildings are scattered until they fill 22% of the squares, or no more fit. With an odd side, moving
+  one to or from a middle line changes their count, so a small town can end up far from 22%.
+- No four buildings form a solid square, and all the streets are connected.
 - Numbers are removed until the grade's steps can spare no more of them, even if the grade's own step
   is needed sooner. If it's still not needed by then, the search starts a new town.
 - The search gives up after 1,000 towns. It never settles for an easier grade.

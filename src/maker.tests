@@ -41,6 +41,13 @@ test "by the model, any seed's puzzle needs just the requested steps" (seed: u64
   }
 }
 
+// With even sides, every building has as many matches as every other, so a move keeps their count.
+test "22% of a finished town's squares are buildings" {
+  expect made(square_request(10, each(Grade.all), 1)).town.buildings().size == 22
+  large = made(Request { ..square_request(20, :easy, 1), symmetry: each(Symmetry.all) })
+  expect large.town.buildings().size == 88
+}
+
 test "no number can be spared" {
   puzzle = made(square_request(8, each(Grade.all), 1))
   for building in puzzle.town.buildings() {
@@ -83,4 +90,24 @@ test sketch_made {
 
 test "it gives up on a town that's too small for the grade" {
   expect make(square_request(3, :expert, 1)) is none
+}
+
+test "the smallest towns give a puzzle of every grade, apart from those that README.md lists" {
+  request = Request {
+    width: each(3..6),
+    height: each(3..6),
+    symmetry: each(Symmetry.all),
+    grade: each(Grade.all),
+    seed: 1,
+  }
+
+  if not request.symmetry.fits(request.width, request.height) { return }
+
+  is_listed = match (request.width, request.height) {
+    (3, 3) => request.grade is :hard | :expert
+    (4, 4) => request.grade is :expert and request.symmetry is :mirror
+    else => false
+  }
+
+  expect (make(request) is none) == is_listed
 }
