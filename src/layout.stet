@@ -7,11 +7,78 @@ import ./town { Square, Town }
 // With fewer buildings, there are seldom enough numbers to settle the lamps.
 const building_percent = 22
 
+// No four buildings form a solid square, and one can walk from each street to all the others.
+pub spec fn is_well_laid(town: Town) -> Bool {
+  (every corner: Spot { not is_solid_block(town, corner) }) and is_connected(town)
+}
+
+pub spec fn is_solid_block(town: Town, corner: Spot) -> Bool {
+  is_building(town, corner)
+    and is_building(town, Spot { x: corner.x + 1, y: corner.y })
+    and is_building(town, Spot { x: corner.x, y: corner.y + 1 })
+    and is_building(town, Spot { x: corner.x + 1, y: corner.y + 1 })
+}
+
+pub spec fn is_building(town: Town, spot: Spot) -> Bool {
+  town.squares.contains(spot) and not town.is_street(spot)
+}
+
+// A district that no step leads into or out of has all of the streets, or none of them.
+pub spec fn is_connected(town: Town) -> Bool {
+  every district: Set<Spot> {
+    if is_cut_off(town, district) {
+      every a: Spot {
+        every b: Spot {
+          if town.is_street(a) and town.is_street(b) { district.has(a) == district.has(b) }
+        }
+      }
+    }
+  }
+}
+
+pub spec fn is_cut_off(town: Town, district: Set<Spot>) -> Bool {
+  every a: Spot {
+    every b: Spot {
+      if town.is_street(a) and town.is_street(b) and (a.x - b.x).abs() + (a.y - b.y).abs() == 1 {
+        district.has(a) == district.has(b)
+      }
+    }
+  }
+}
+
+// Walks from a square of a town with no buildings to its top left corner.
+proof fn walk_to_corner(town: Town, district: Set<Spot>, from: Spot) {
+  require every spot: Spot { town.is_street(spot) == town.squares.contains(spot) }
+  require is_cut_off(town, district), town.is_street(from)
+  claim district.has(from) == district.has(Spot { x: 0, y: 0 })
+  decreases from.x + from.y
+
+  if from.x > 0 {
+    walk_to_corner(town, district, Spot { ..from, x: from.x - 1 })
+  } else if from.y > 0 {
+    walk_to_corner(town, district, Spot { ..from, y: from.y - 1 })
+  }
+}
+
 pub fn scatter(width: Side, height: Side, symmetry: Symmetry, edit rng: Rng) -> Town {
+  claim is_well_laid(result)
+
   var town = Town(width, height)
+  prove every district: Set<Spot> {
+    every spot: Spot {
+      if is_cut_off(town, district) and town.is_street(spot) {
+        district.has(spot) == district.has(Spot { x: 0, y: 0 })
+      }
+    }
+  } by {
+    walk_to_corner(town, district, spot)
+  }
+
   var sites = town.streets()
   rng.shuffle(edit sites)
   for site in sites {
+    invariant is_well_laid(town)
+
     if town.buildings().size * 100 >= sites.size * building_percent { break }
     if with_building(town, symmetry, site) is some(built) { town = built }
   }
@@ -22,11 +89,15 @@ pub fn scatter(width: Side, height: Side, symmetry: Symmetry, edit rng: Rng) -> 
 // Moves a random building to a street square, along with those that match it. Returns none if that
 // would spoil the town.
 pub fn move_building(town: Town, symmetry: Symmetry, site: Spot, edit rng: Rng) -> Town? {
+  claim if result is some(moved) { is_well_laid(moved) }
+
   building = try rng.choice(town.buildings())
   with_building(with_matching(town, symmetry, building, :street), symmetry, site)
 }
 
 fn with_building(town: Town, symmetry: Symmetry, site: Spot) -> Town? {
+  claim if result is some(built) { is_well_laid(built) }
+
   built = with_matching(town, symmetry, site, :building)
   if has_solid_block(built) or not are_streets_connected(built) { none } else { built }
 }
@@ -38,6 +109,10 @@ fn with_matching(take town: Town, symmetry: Symmetry, spot: Spot, square: Square
 
 // Four buildings in a square look heavy, and their numbers have few sides to speak of.
 pub fn has_solid_block(town: Town) -> Bool {
+  claim if not result {
+    every corner: Spot { not is_solid_block(town, corner) }
+  }
+
   town.buildings().any(corner => {
     [(1, 0), (0, 1), (1, 1)].all(((right, down)) => {
       spot = Spot { x: corner.x + right, y: corner.y + down }
@@ -48,9 +123,27 @@ pub fn has_solid_block(town: Town) -> Bool {
 
 // Returns true if there are streets, and one can walk from each to all the others.
 pub fn are_streets_connected(town: Town) -> Bool {
+  claim if result { is_connected(town) }
+
   start = town.streets().first() else return false
   var unvisited = copy town, frontier: List<Spot> = [start]
   while frontier.pop() is some(spot) {
+    invariant unvisited.squares.width == town.squares.width
+      and unvisited.squares.height == town.squares.height
+    invariant every other: Spot {
+      if unvisited.is_street(other) { town.is_street(other) }
+    }
+
+    invariant every district: Set<Spot> {
+      if is_cut_off(town, district) {
+        every other: Spot {
+          if town.is_street(other) and (frontier.has(other) or not unvisited.is_street(other)) {
+            district.has(other) == district.has(start)
+          }
+        }
+      }
+    }
+
     if not unvisited.is_street(spot) { continue }
     unvisited.squares.set(spot, :building)
     frontier.extend(spot.neighbors())

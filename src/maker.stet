@@ -23,6 +23,8 @@ pub fn make(request: Request) -> Puzzle? {
       and request.symmetry.holds(made.town)
   }
 
+  claim if result is some(made) { layout.is_well_laid(made.town) }
+
   var rng = random.new(request.seed)
   for _ in 0..max_towns {
     town = solvable_town(request, edit rng) else continue
@@ -44,9 +46,12 @@ fn is_as_requested(puzzle: Puzzle, request: Request) -> Bool {
 // A town with a number on every building, the lamps that those count, and the squares that the
 // solver can't decide from them.
 type Draft { town: Town, lamps: List<Spot>, undecided: List<Spot> }
+  claim layout.is_well_laid(@town)
 
 // Scatters a town, and then moves buildings and lamps to where the solver is stuck, until it isn't.
 fn solvable_town(request: Request, edit rng: Rng) -> Town? {
+  claim if result is some(town) { layout.is_well_laid(town) }
+
   scattered = layout.scatter(request.width, request.height, request.symmetry, edit rng)
   var draft = Draft(scattered, [], request.grade, edit rng), idle_changes = 0
 
@@ -76,10 +81,14 @@ fn Draft.changed_at(self, stuck: Spot, request: Request, edit rng: Rng) -> Draft
 }
 
 fn Draft.new(take town: Town, preferred_lamps: [Spot], grade: Grade, edit rng: Rng) -> Draft {
+  proved require layout.is_well_laid(town)
+
   var streets = town.streets()
   rng.shuffle(edit streets)
   lamps = place_lamps(town, preferred_lamps + streets)
   for building in town.buildings() {
+    invariant town.has_streets_of(old town)
+
     town.squares.set(building, :numbered(answer.count_beside(lamps, building)))
   }
 
@@ -104,9 +113,13 @@ fn place_lamps(town: Town, sites: [Spot]) -> Set<Spot> {
 
 // Removes each number that the grade's steps can do without, in a random order.
 fn without_spare_numbers(take town: Town, grade: Grade, edit rng: Rng) -> Town {
+  claim result.has_streets_of(old town)
+
   var buildings = town.buildings()
   rng.shuffle(edit buildings)
   for building in buildings {
+    invariant town.has_streets_of(old town)
+
     var sparser = copy town
     sparser.squares.set(building, :building)
     if solver.is_solvable(sparser, grade) { town = sparser }

@@ -20,6 +20,8 @@ pub type Puzzle {
 
 // Returns none unless the solver finds all of the town's lamps, and they pass the answer's check.
 pub fn Puzzle.of(town: Town) -> Puzzle? {
+  claim if result is some(puzzle) { identical(puzzle.town, town) }
+
   grade = try solver.grade_of(town)
   progress = solver.solve(town, grade) catch solver.Contradiction(_) { return none }
   if not answer.check_answer(town, progress.lamps) { return none }
