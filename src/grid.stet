@@ -37,6 +37,8 @@ pub fn Grid.at(self, spot: Spot) -> read T {
   @cells[spot.y * @width + spot.x]
 }
 
+pub spec fn Grid.count(self, test: fn(T) -> Bool) -> Int { @cells.count(test) }
+
 pub fn Grid.set(edit self, spot: Spot, take value: T) {
   require @contains(spot)
   claim @width == old @width and @height == old @height

@@ -144,6 +144,8 @@ pub fn are_streets_connected(town: Town) -> Bool {
       }
     }
 
+    decreases (unvisited.squares.count(square => square is :street), frontier.size)
+
     if not unvisited.is_street(spot) { continue }
     unvisited.squares.set(spot, :building)
     frontier.extend(spot.neighbors())

@@ -25,6 +25,8 @@ pub fn make(request: Request) -> Puzzle? {
 
   claim if result is some(made) { layout.is_well_laid(made.town) }
 
+  claim terminates
+
   var rng = random.new(request.seed)
   for _ in 0..max_towns {
     town = solvable_town(request, edit rng) else continue
@@ -59,6 +61,8 @@ fn solvable_town(request: Request, edit rng: Rng) -> Town? {
   // large town gets longer, since it has more awkward corners and costs more to start again.
   patience = 50 + request.width * request.height
   while rng.choice(draft.undecided) is some(stuck) {
+    decreases (draft.undecided.size, patience - idle_changes)
+
     if idle_changes == patience { return none }
     idle_changes += 1
 

@@ -31,6 +31,8 @@ pub fn solve(town: Town, grade: Grade) -> Progress {
     if is_answer(town, lamps) { succeeds and result.agrees_with(lamps) }
   }
 
+  claim terminates
+
   solver = Solver(town, grade)
   var sheet = Sheet(town)
   solver.settle(edit sheet)
@@ -38,6 +40,8 @@ pub fn solve(town: Town, grade: Grade) -> Progress {
     invariant every lamps: Set<Spot> {
       if is_answer(town, lamps) { solver.is_possible(sheet.marks, lamps) }
     }
+
+    decreases sheet.open_count()
 
     // Blocking is a what-if of no rounds. It's much quicker, so it goes first.
     if grade is :hard | :expert and solver.rule_out_lamps(edit sheet, 0) { continue }
@@ -104,6 +108,14 @@ fn Sheet.new(town: Town) -> Sheet {
   }
 
   Sheet { marks, to_review: town.squares.spots() }
+}
+
+spec fn Sheet.open_count(self) -> Int { @marks.count(mark => mark is :open) }
+
+// A square is only queued for review when one is decided, so the solver runs out of work.
+spec fn Sheet.follows(self, before: Sheet) -> Bool {
+  @open_count() < before.open_count()
+    or (@open_count() == before.open_count() and @to_review.size <= before.to_review.size)
 }
 
 fn Sheet.marked(self, mark: Mark) -> List<Spot> {
@@ -177,8 +189,13 @@ fn Solver.rule_out_lamps(self, edit sheet: Sheet, rounds: Size) -> Bool {
     if @is_possible((old sheet).marks, lamps) { succeeds and @is_possible(sheet.marks, lamps) }
   }
 
+  claim if succeeds and result { sheet.open_count() < (old sheet).open_count() }
+  claim sheet.open_count() <= (old sheet).open_count()
+
   var found_any = false
   for spot in sheet.marked(:open) {
+    invariant sheet.open_count() + Int(found_any) <= (old sheet).open_count()
+
     if sheet.marks.at(spot) is :open and @is_lamp_refuted(sheet, spot, rounds) {
       @cross_out(edit sheet, spot)
       @settle(edit sheet)
@@ -212,13 +229,24 @@ fn Solver.settle(self, edit sheet: Sheet) {
     if @is_possible((old sheet).marks, lamps) { succeeds and @is_possible(sheet.marks, lamps) }
   }
 
-  while not sheet.to_review.is_empty() { @take_round(edit sheet) }
+  claim sheet.open_count() <= (old sheet).open_count()
+
+  while not sheet.to_review.is_empty() {
+    decreases (sheet.open_count(), sheet.to_review.size)
+
+    @take_round(edit sheet)
+  }
 }
 
 // Takes all the steps that can be seen on the sheet now, but none that only follow from those.
 fn Solver.take_round(self, edit sheet: Sheet) {
   claim every lamps: Set<Spot> {
     if @is_possible((old sheet).marks, lamps) { succeeds and @is_possible(sheet.marks, lamps) }
+  }
+
+  claim sheet.open_count() <= (old sheet).open_count()
+  claim if succeeds {
+    sheet.open_count() < (old sheet).open_count() or sheet.to_review.is_empty()
   }
 
   findings = @review(sheet)
@@ -312,6 +340,8 @@ fn Solver.place_lamp(self, edit sheet: Sheet, lamp: Spot) {
     }
   }
 
+  claim sheet.follows(old sheet)
+
   match sheet.marks.at(lamp) {
     :lamp => return
     :lit | :crossed => fail Contradiction {}
@@ -330,6 +360,8 @@ fn Solver.cross_out(self, edit sheet: Sheet, spot: Spot) {
       succeeds and @is_possible(sheet.marks, lamps)
     }
   }
+
+  claim sheet.follows(old sheet)
 
   match sheet.marks.at(spot) {
     :lamp => fail Contradiction {}
