@@ -32,6 +32,7 @@ pub fn solve(town: Town, grade: Grade) -> Progress {
   }
 
   claim terminates
+  claim never panics
 
   solver = Solver(town, grade)
   var sheet = Sheet(town)
@@ -90,6 +91,7 @@ spec fn allows(marks: Grid<Mark>, lamps: Set<Spot>) -> Bool {
 type Sheet { marks: Grid<Mark>, to_review: List<Spot> }
 
 fn Sheet.new(town: Town) -> Sheet {
+  claim every spot in result.to_review { result.marks.contains(spot) }
   claim result.marks.width == town.squares.width and result.marks.height == town.squares.height
   claim every lamps: Set<Spot> {
     if is_answer(town, lamps) { allows(result.marks, lamps) }
@@ -162,6 +164,12 @@ spec fn Solver.is_possible(self, marks: Grid<Mark>, lamps: Set<Spot>) -> Bool {
     and allows(marks, lamps)
 }
 
+spec fn Solver.fits(self, sheet: Sheet) -> Bool {
+  sheet.marks.width == @places.width
+    and sheet.marks.height == @places.height
+    and every spot in sheet.to_review { @places.contains(spot) }
+}
+
 fn places_for(town: Town, square: Spot) -> List<Spot> {
   claim are_places(town, square, result)
 
@@ -185,6 +193,9 @@ fn Solver.new(town: Town, grade: Grade) -> Solver {
 // Crosses out each square where a lamp would break a rule within this many rounds, and takes the
 // easier steps that follow. Returns true if it found any.
 fn Solver.rule_out_lamps(self, edit sheet: Sheet, rounds: Size) -> Bool {
+  proved require @fits(sheet)
+  claim never panics
+  claim @fits(sheet)
   claim every lamps: Set<Spot> {
     if @is_possible((old sheet).marks, lamps) { succeeds and @is_possible(sheet.marks, lamps) }
   }
@@ -207,6 +218,8 @@ fn Solver.rule_out_lamps(self, edit sheet: Sheet, rounds: Size) -> Bool {
 }
 
 fn Solver.is_lamp_refuted(self, sheet: Sheet, lamp: Spot, rounds: Size) -> Bool {
+  proved require @fits(sheet), sheet.marks.contains(lamp)
+  claim never panics
   claim every lamps: Set<Spot> {
     if result and @is_possible(sheet.marks, lamps) { not lamps.has(lamp) }
   }
@@ -225,6 +238,9 @@ fn Solver.is_lamp_refuted(self, sheet: Sheet, lamp: Spot, rounds: Size) -> Bool 
 
 // Takes counting and last-light steps until there are none left.
 fn Solver.settle(self, edit sheet: Sheet) {
+  proved require @fits(sheet)
+  claim never panics
+  claim @fits(sheet)
   claim every lamps: Set<Spot> {
     if @is_possible((old sheet).marks, lamps) { succeeds and @is_possible(sheet.marks, lamps) }
   }
@@ -240,6 +256,9 @@ fn Solver.settle(self, edit sheet: Sheet) {
 
 // Takes all the steps that can be seen on the sheet now, but none that only follow from those.
 fn Solver.take_round(self, edit sheet: Sheet) {
+  proved require @fits(sheet)
+  claim never panics
+  claim @fits(sheet)
   claim every lamps: Set<Spot> {
     if @is_possible((old sheet).marks, lamps) { succeeds and @is_possible(sheet.marks, lamps) }
   }
@@ -261,6 +280,12 @@ fn Solver.take_round(self, edit sheet: Sheet) {
 }
 
 fn Solver.review(self, sheet: Sheet) -> List<Finding> {
+  proved require @fits(sheet)
+  claim never panics
+  claim if succeeds {
+    every finding in result { sheet.marks.contains(finding.spot) }
+  }
+
   claim every lamps: Set<Spot> {
     if @is_possible(sheet.marks, lamps) {
       succeeds and every finding in result { lamps.has(finding.spot) == finding.has_lamp }
@@ -281,6 +306,8 @@ fn Solver.review(self, sheet: Sheet) -> List<Finding> {
 // Returns true if this square's rule needs a lamp on all of its open places, false if it allows one
 // on none of them, and none if it leaves a choice.
 fn Solver.forced_by(self, sheet: Sheet, spot: Spot) -> Bool? {
+  proved require @fits(sheet), sheet.marks.contains(spot)
+  claim never panics
   claim every lamps: Set<Spot> {
     if @is_possible(sheet.marks, lamps) {
       succeeds
@@ -334,6 +361,9 @@ fn last_light(sheet: Sheet, in_sight: [Spot]) -> Bool? {
 }
 
 fn Solver.place_lamp(self, edit sheet: Sheet, lamp: Spot) {
+  proved require @fits(sheet), sheet.marks.contains(lamp)
+  claim never panics
+  claim @fits(sheet)
   claim every lamps: Set<Spot> {
     if @is_possible((old sheet).marks, lamps) and lamps.has(lamp) {
       succeeds and @is_possible(sheet.marks, lamps)
@@ -355,6 +385,9 @@ fn Solver.place_lamp(self, edit sheet: Sheet, lamp: Spot) {
 }
 
 fn Solver.cross_out(self, edit sheet: Sheet, spot: Spot) {
+  proved require @fits(sheet), sheet.marks.contains(spot)
+  claim never panics
+  claim @fits(sheet)
   claim every lamps: Set<Spot> {
     if @is_possible((old sheet).marks, lamps) and not lamps.has(spot) {
       succeeds and @is_possible(sheet.marks, lamps)
