@@ -17,6 +17,10 @@ pub spec fn is_answer(town: Town, lamps: Set<Spot>) -> Bool {
     })
 }
 
+pub spec fn has_answer(town: Town) -> Bool {
+  any lamps: Set<Spot> { is_answer(town, lamps) }
+}
+
 pub spec fn is_lit(town: Town, lamps: Set<Spot>, street: Spot) -> Bool {
   any lamp in lamps { town.sees(street, lamp) }
 }

@@ -61,7 +61,10 @@ proof fn walk_to_corner(town: Town, district: Set<Spot>, from: Spot) {
 }
 
 pub fn scatter(width: Side, height: Side, symmetry: Symmetry, edit rng: Rng) -> Town {
+  proved require symmetry.fits(width, height)
+  claim never panics
   claim is_well_laid(result)
+  claim result.squares.width == width and result.squares.height == height
 
   var town = Town(width, height)
   prove every district: Set<Spot> {
@@ -77,7 +80,7 @@ pub fn scatter(width: Side, height: Side, symmetry: Symmetry, edit rng: Rng) -> 
   var sites = town.streets()
   rng.shuffle(edit sites)
   for site in sites {
-    invariant is_well_laid(town)
+    invariant is_well_laid(town) and town.squares.width == width and town.squares.height == height
 
     if town.buildings().size * 100 >= sites.size * building_percent { break }
     if with_building(town, symmetry, site) is some(built) { town = built }
@@ -89,47 +92,57 @@ pub fn scatter(width: Side, height: Side, symmetry: Symmetry, edit rng: Rng) -> 
 // Moves a random building to a street square, along with those that match it. Returns none if that
 // would spoil the town.
 pub fn move_building(town: Town, symmetry: Symmetry, site: Spot, edit rng: Rng) -> Town? {
-  claim if result is some(moved) { is_well_laid(moved) }
+  proved require town.squares.contains(site), symmetry.fits(town.squares.width, town.squares.height)
+  claim never panics
+  claim if result is some(moved) { is_well_laid(moved) and moved.has_size_of(town) }
 
   building = try rng.choice(town.buildings())
   with_building(with_matching(town, symmetry, building, :street), symmetry, site)
 }
 
 fn with_building(town: Town, symmetry: Symmetry, site: Spot) -> Town? {
-  claim if result is some(built) { is_well_laid(built) }
+  proved require town.squares.contains(site), symmetry.fits(town.squares.width, town.squares.height)
+  claim never panics
+  claim if result is some(built) { is_well_laid(built) and built.has_size_of(town) }
 
   built = with_matching(town, symmetry, site, :building)
   if has_solid_block(built) or not are_streets_connected(built) { none } else { built }
 }
 
 fn with_matching(take town: Town, symmetry: Symmetry, spot: Spot, square: Square) -> Town {
+  proved require town.squares.contains(spot), symmetry.fits(town.squares.width, town.squares.height)
+  claim never panics
+  claim result.has_size_of(old town)
+
   for matching in symmetry.matching(town, spot) { town.squares.set(matching, square) }
   town
 }
 
 // Four buildings in a square look heavy, and their numbers have few sides to speak of.
 pub fn has_solid_block(town: Town) -> Bool {
+  claim never panics
   claim if not result {
     every corner: Spot { not is_solid_block(town, corner) }
   }
 
   town.buildings().any(corner => {
-    [(1, 0), (0, 1), (1, 1)].all(((right, down)) => {
-      spot = Spot { x: corner.x + right, y: corner.y + down }
-      town.squares.contains(spot) and not town.is_street(spot)
-    })
+    right = Spot { ..corner, x: corner.x + 1 }
+    below = Spot { ..corner, y: corner.y + 1 }
+    [right, below, Spot { x: right.x, y: below.y }].all(
+      spot => town.squares.contains(spot) and not town.is_street(spot)
+    )
   })
 }
 
 // Returns true if there are streets, and one can walk from each to all the others.
 pub fn are_streets_connected(town: Town) -> Bool {
+  claim never panics
   claim if result { is_connected(town) }
 
   start = town.streets().first() else return false
   var unvisited = copy town, frontier: List<Spot> = [start]
   while frontier.pop() is some(spot) {
-    invariant unvisited.squares.width == town.squares.width
-      and unvisited.squares.height == town.squares.height
+    invariant unvisited.has_size_of(town)
     invariant every other: Spot {
       if unvisited.is_street(other) { town.is_street(other) }
     }

@@ -21,6 +21,9 @@ pub type Puzzle {
 // Returns none unless the solver finds all of the town's lamps, and they pass the answer's check.
 pub fn Puzzle.of(town: Town) -> Puzzle? {
   claim if result is some(puzzle) { identical(puzzle.town, town) }
+  claim if answer.has_answer(town) and any grade: Grade { solver.is_solvable(town, grade) } {
+    result is not none
+  }
 
   grade = try solver.grade_of(town)
   progress = solver.solve(town, grade) catch solver.Contradiction(_) { return none }

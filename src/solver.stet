@@ -31,6 +31,10 @@ pub fn solve(town: Town, grade: Grade) -> Progress {
     if is_answer(town, lamps) { succeeds and result.agrees_with(lamps) }
   }
 
+  claim if succeeds {
+    every spot in result.undecided { town.squares.contains(spot) }
+  }
+
   claim terminates
   claim never panics
 
@@ -63,6 +67,9 @@ pub spec fn has_grade(town: Town, grade: Grade) -> Bool {
 // Returns the easiest grade whose steps solve the town, or none if no grade's do.
 pub fn grade_of(town: Town) -> Grade? {
   claim if result is some(grade) { has_grade(town, grade) }
+  claim if result is none {
+    every grade: Grade { not is_solvable(town, grade) }
+  }
 
   for grade in Grade.all {
     if is_solvable(town, grade) { return grade }

@@ -19,11 +19,13 @@ pub fn Town.number_at(self, spot: Spot) -> Number? {
   if @squares.contains(spot) and @squares.at(spot) is :numbered(number) { number } else { none }
 }
 
+pub spec fn Town.has_size_of(self, other: Town) -> Bool {
+  @squares.width == other.squares.width and @squares.height == other.squares.height
+}
+
 // The two towns differ in their numbers at most.
 pub spec fn Town.has_streets_of(self, other: Town) -> Bool {
-  @squares.width == other.squares.width
-    and @squares.height == other.squares.height
-    and every spot: Spot { @is_street(spot) == other.is_street(spot) }
+  @has_size_of(other) and every spot: Spot { @is_street(spot) == other.is_street(spot) }
 }
 
 pub fn Town.streets(self) -> List<Spot> {
