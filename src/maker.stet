@@ -13,8 +13,9 @@ pub data Request { width: Side, height: Side, symmetry: Symmetry, grade: Grade, 
 // A very small town may have no puzzle of some grade, so the search has to end somewhere.
 pub const max_towns = 1000
 
-// Returns none if none of the towns that it tried gave such a puzzle.
-pub fn make(request: Request) -> Puzzle? {
+// Returns none if none of the towns that it tried gave such a puzzle. It uses no port, so the
+// request alone decides the result.
+pub fn make(request: Request) -> Puzzle? uses nothing {
   require request.symmetry.fits(request.width, request.height)
   claim if result is some(made) {
     made.grade == request.grade

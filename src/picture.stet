@@ -100,6 +100,14 @@ type Frame {
 }
 
 fn Frame.new(town: Town) -> Frame {
+  // The board has a square for each of the town's, and is centered between the banner and the
+  // footer.
+  claim result.board_width == town.squares.width * square_size
+  claim result.board_height == town.squares.height * square_size
+  claim result.board_left > 0 and 2 * result.board_left + result.board_width == result.width
+  claim banner_height < result.board_top
+  claim result.board_top + result.board_height + footer_height <= result.height
+
   board_width = town.squares.width * square_size
   board_height = town.squares.height * square_size
   board_top = banner_height + margin
