@@ -3,24 +3,38 @@
 # ones in full. If a checksum differs, mend the search and leave the checksum alone.
 set -eu
 
-# Takes a checksum of the buildings, numbers and lamps, and then the options that should give them.
+# Lists the buildings, numbers and lamps of the puzzle that these options give.
+one_puzzle() {
+  "$PROGRAM" "$@" --answer answer.svg 2> report
+  sed -nE 's/^<use href="#(house|lamp)[0-9]?" x="([0-9]+)" y="([0-9]+)"\/>(<text[^>]*>([0-4]))?.*/\1 \2 \3 \5/p' answer.svg |
+    LC_ALL=C sort
+}
+
+forty_puzzles() {
+  for seed in $(seq 40); do one_puzzle "$@" --seed "$seed"; done
+}
+
+# Takes a checksum, and then the command whose output should have it.
 check() {
   expected=$1
   shift
-  "$PROGRAM" "$@" --answer answer.svg
-  actual=$(
-    sed -nE 's/^<use href="#(house|lamp)[0-9]?" x="([0-9]+)" y="([0-9]+)"\/>(<text[^>]*>([0-4]))?.*/\1 \2 \3 \5/p' answer.svg |
-      LC_ALL=C sort | cksum | cut -d ' ' -f 1
-  )
+  actual=$("$@" | cksum | cut -d ' ' -f 1)
   if [ "$actual" != "$expected" ]; then
-    echo "$* made another puzzle: its checksum is $actual, and was $expected" >&2
+    echo "$*: the checksum is $actual, and was $expected" >&2
     exit 1
   fi
 }
 
-check 1368682396 --seed 7
-check 3081585745 --seed 1 --width 4 --grade expert
-check 2260504571 --seed 2 --width 3 --height 40 --symmetry mirror --grade hard
-check 1638284381 --seed 3 --width 15 --symmetry quarter-turn --grade expert
-check 2480257372 --seed 4 --width 30 --grade easy
-check 110910088 --seed 5 --width 40 --height 25 --grade hard
+check 1368682396 one_puzzle --seed 7
+check 3081585745 one_puzzle --seed 1 --width 4 --grade expert
+check 2260504571 one_puzzle --seed 2 --width 3 --height 40 --symmetry mirror --grade hard
+check 1638284381 one_puzzle --seed 3 --width 15 --symmetry quarter-turn --grade expert
+check 2480257372 one_puzzle --seed 4 --width 30 --grade easy
+check 110910088 one_puzzle --seed 5 --width 40 --height 25 --grade hard
+
+# A small change, such as when a town is abandoned, only alters a few seeds' puzzles.
+check 2319625185 forty_puzzles --width 4 --grade easy
+check 1704840316 forty_puzzles --width 6 --grade easy --symmetry mirror
+check 2725384541 forty_puzzles --width 6 --grade medium --symmetry quarter-turn
+check 1615810539 forty_puzzles --width 7 --height 5 --grade hard
+check 2113407127 forty_puzzles --width 8 --grade expert --symmetry mirror
