@@ -21,12 +21,13 @@ pub fn Bounds.overlaps(self, other: Bounds) -> Bool {
 
 pub type Kind = rect | circle | line | path | text
 
+pub data Ink { color: Color, opacity: F64 }
+
 pub data Shape {
   kind: Kind,
-  part: Text,      // the id of the piece of art that it belongs to, if any
-  bounds: Bounds,  // only the first point of a path, and an estimate for a text
-  color: Color?,   // a gradient's first color, and none for a pattern
-  opacity: F64,
+  part: Text,       // the id of the piece of art that it belongs to, if any
+  bounds: Bounds,   // only the first point of a path, and an estimate for a text
+  inks: List<Ink>,  // one for a plain color, each of a gradient's, and none for a pattern
   is_filled: Bool,
   text: Text,
 }
@@ -78,10 +79,9 @@ fn Element.get(self, name: Str) -> Text? { copy @attributes.get(name) }
 
 fn Element.number(self, name: Str) -> Int { whole(@get(name) else "0") }
 
-fn Element.fraction(self, name: Str) -> F64 {
-  text = @get(name) else return 1.0
-  "0{text}".to_float() else panic("{text} isn't a fraction")
-}
+fn Element.fraction(self, name: Str) -> F64 { fraction(@get(name) else "1") }
+
+fn fraction(text: Str) -> F64 { "0{text}".to_float() else panic("{text} isn't a fraction") }
 
 fn whole(text: Str) -> Int { text.to_int() else panic("{text} isn't a whole number") }
 
@@ -183,23 +183,30 @@ fn shape_of(root: Element, element: Element, pen: Pen) -> Shape {
   is_filled = kind is not :line and pen.style("fill", "#000") != "none"
   if not is_filled and whole(pen.style("stroke-width", "1")) <= 0 { panic("a line has no width") }
 
-  ink = if is_filled { pen.style("fill", "#000") } else { pen.style("stroke", "none") }
-  var color = colors.parse(ink), opacity = pen.opacity
-  if ink.strip_prefix("url(") is some(reference) {
-    server = root.lookup(reference.trim_suffix(")"))
-    if server.name != "pattern" {
-      color = colors.parse(server.children[0].get("stop-color") else "#000")
-      opacity *= server.children[0].fraction("stop-opacity")
-    }
-  }
-
-  if not is_filled {
-    opacity *= "0{pen.style("stroke-opacity", "1")}".to_float() else panic("it isn't a fraction")
+  inks = if is_filled {
+    inks_of(root, pen.style("fill", "#000"), pen.opacity)
+  } else {
+    inks_of(
+      root,
+      pen.style("stroke", "none"),
+      pen.opacity * fraction(pen.style("stroke-opacity", "1")),
+    )
   }
 
   bounds = bounds_of(kind, element, pen)
-  Shape { kind, part: pen.part, bounds, color, opacity, is_filled, text: element.text }
+  Shape { kind, part: pen.part, bounds, inks, is_filled, text: element.text }
 }
+
+fn inks_of(root: Element, value: Str, opacity: F64) -> List<Ink> {
+  reference = value.strip_prefix("url(") else return [Ink { color: color_of(value), opacity }]
+  stops = root.lookup(reference.trim_suffix(")")).children.filter(child => child.name == "stop")
+  stops.map(stop => Ink {
+    color: color_of(stop.get("stop-color") else "#000"),
+    opacity: opacity * stop.fraction("stop-opacity"),
+  })
+}
+
+fn color_of(text: Str) -> Color { colors.parse(text) else panic("{text} isn't a color") }
 
 fn bounds_of(kind: Kind, element: Element, pen: Pen) -> Bounds {
   x = element.number("x")
@@ -247,5 +254,5 @@ test "a piece of art is painted where its reference's transforms put it" {
     """)
   [bar] = Drawing(svg).shapes else panic("there's one shape")
   expect bar.bounds == Bounds { left: 13, top: 20, right: 17, bottom: 27 }
-  expect bar.part == "bar" and bar.color == colors.rgb(255, 0, 0) and bar.opacity == 0.5
+  expect bar.part == "bar" and bar.inks == [Ink { color: colors.rgb(255, 0, 0), opacity: 0.5 }]
 }

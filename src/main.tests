@@ -27,6 +27,18 @@ test "it prints the requested puzzle beside its answer" with scenarios {
   })
 }
 
+test "each symmetry's name gives that symmetry" with scenarios {
+  (name, symmetry) = each(
+    ("half-turn", Symmetry.half_turn),
+    ("quarter-turn", Symmetry.quarter_turn),
+    ("mirror", Symmetry.mirror),
+  )
+  with_tool(() => {
+    expect run_command("--width 5 --seed 3 --symmetry {name}").stdout
+      == picture.document(pages_for(Request { ..small, symmetry }))
+  })
+}
+
 test "a reader who solves the printed puzzle gets the printed answer" with scenarios {
   grade = each(Grade.all)
   with_tool(() => {

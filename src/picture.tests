@@ -1,6 +1,5 @@
-import colors { Color }
 import ./board { Board, boards_in }
-import ./drawing { Bounds, Drawing, Shape }
+import ./drawing { Bounds, Drawing, Ink, Shape }
 import ./maker { Request }
 import ./sketch { lamps_of, sketch_of, town_of }
 
@@ -163,19 +162,27 @@ test "on the puzzle's page, every street is blank" {
 }
 
 fn is_solid(shape: Shape) -> Bool {
-  shape.kind is :rect and shape.is_filled and shape.color is not none and shape.opacity == 1.0
+  shape.kind is :rect
+    and shape.is_filled
+    and not shape.inks.is_empty()
+    and shape.inks.all(ink => ink.opacity == 1.0)
 }
 
 // From 0 for black to 1 for white.
-fn lightness(color: Color?) -> F64 { (color else panic("this has no color")).to_oklab().0 }
+fn lightness(ink: Ink) -> F64 { ink.color.to_oklab().0 }
 
-// Returns how much lighter a shape makes the solid color that's behind it.
-fn Drawing.contrast(self, at: Int) -> F64 {
+// Returns how much lighter each of a shape's inks makes the shape that's behind it.
+fn contrasts(shape: Shape, behind: Shape) -> List<F64> {
+  if shape.inks.is_empty() { panic("a pattern has no contrast") }
+  shape.inks.map(ink => (lightness(ink) - lightness(behind.inks[0])) * ink.opacity)
+}
+
+fn Drawing.contrasts(self, at: Int) -> List<F64> {
   shape = @shapes[at]
   behind = @shapes[..at].last_where(
     other => is_solid(other) and other.bounds.encloses(shape.bounds)
   ) else panic("the page has a background")
-  (lightness(shape.color) - lightness(behind.color)) * shape.opacity
+  contrasts(shape, behind)
 }
 
 test "nothing is painted over, and every text and line stands out from its background" {
@@ -184,21 +191,43 @@ test "nothing is painted over, and every text and line stands out from its backg
     expect not page.shapes[at + 1..].any(
       later => is_solid(later) and later.bounds.encloses(shape.bounds)
     )
-    if shape.kind is :text { expect page.contrast(at).abs() > 0.5 }
-    if shape.kind is :line { expect page.contrast(at).abs() > 0.02 }
+    if shape.kind is :text {
+      expect page.contrasts(at).all(contrast => contrast.abs() > 0.5) and shape.bounds.height() >= 9
+    }
+
+    if shape.kind is :line {
+      expect page.contrasts(at).all(contrast => contrast.abs() > 0.02)
+    }
+
+    // The frame is on the board's edge, so it's seen against the page.
+    if shape.kind is :rect and not shape.is_filled {
+      expect contrasts(shape, page.shapes[0]).all(contrast => contrast.abs() > 0.1)
+    }
   }
 }
 
-test "the answer glows: each beam and each lamp lightens the street" {
+test "a number is large, and stands out from the house that it's on" {
+  board = board_of(each_drawing(each_puzzle()))
+  for at, number in board.shapes {
+    if number.kind is not :text { continue }
+    house = board.shapes[at - 1]
+    expect house.part.starts_with("house") and number.bounds.height() >= 15
+    expect contrasts(number, house).all(contrast => contrast.abs() > 0.5)
+  }
+}
+
+test "the answer glows: each lamp has a bright halo, and its beams lighten the street to their ends" {
   puzzle = each_puzzle()
   page = answer_drawing(puzzle)
   for at, shape in page.shapes {
-    if shape.part == "beam" { expect page.contrast(at) > 0.1 }
+    if shape.part == "beam" {
+      expect page.contrasts(at)[0] > 0.1 and page.contrasts(at).all(contrast => contrast > 0.04)
+    }
   }
 
   board = board_of(page)
   halos = board.shapes.filter(shape => shape.part == "lamp" and shape.kind is :circle)
-  expect halos.all(halo => lightness(halo.color) * halo.opacity > 0.9)
+  expect halos.all(halo => lightness(halo.inks[0]) * halo.inks[0].opacity > 0.9)
   for lamp in puzzle.lamps {
     expect halos.count(halo => halo.bounds.encloses(board.square(lamp))) == 1
   }
