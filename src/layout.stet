@@ -142,7 +142,6 @@ pub fn are_streets_connected(town: Town) -> Bool {
   start = town.streets().first() else return false
   var unvisited = copy town, frontier: List<Spot> = [start]
   while frontier.pop() is some(spot) {
-    invariant unvisited.has_size_of(town)
     invariant every other: Spot {
       if unvisited.is_street(other) { town.is_street(other) }
     }

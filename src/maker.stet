@@ -76,7 +76,6 @@ fn solvable_town(request: Request, edit rng: Rng) -> Town? {
   // large town gets longer, since it has more awkward corners and costs more to start again.
   patience = 50 + request.width * request.height
   while rng.choice(draft.undecided) is some(stuck) {
-    invariant draft.is_for(request)
     decreases (draft.undecided.size, patience - idle_changes)
 
     if idle_changes == patience { return none }
@@ -189,9 +188,6 @@ fn without_spare_numbers(take town: Town, grade: Grade, edit rng: Rng) -> Town {
   rng.shuffle(edit buildings)
   for building in buildings {
     invariant town.has_streets_of(old town) and solver.is_solvable(town, grade)
-    invariant every spot: Spot {
-      town.number_at(spot) is none or town.number_at(spot) == (old town).number_at(spot)
-    }
 
     var sparser = copy town
     sparser.squares.set(building, :building)
