@@ -1,8 +1,6 @@
 // Reads an SVG file as a viewer would, to find what's painted where. It follows references and
 // transforms, and panics at anything that it doesn't know, since that might hide or move a shape.
-import arrays
 import colors { Color }
-import xml
 
 // In pixels, from the picture's top left corner.
 pub data Bounds { left: Int, top: Int, right: Int, bottom: Int }
@@ -37,6 +35,8 @@ pub data Drawing { bounds: Bounds, shapes: List<Shape> }
 
 pub fn Drawing.new(svg: Str) -> Drawing {
   root = parse(svg)
+  if root.get("xmlns") != "http://www.w3.org/2000/svg" { panic("this isn't SVG") }
+
   bounds = Bounds { left: 0, top: 0, right: root.number("width"), bottom: root.number("height") }
   if root.name != "svg" or root.get("viewBox") != "0 0 {bounds.right} {bounds.bottom}" {
     panic("the picture is scaled or cropped")
@@ -54,25 +54,46 @@ data Element {
   children: List<Element> = [],
 }
 
+// Reads just the plain XML that the pictures are written in. A viewer shows nothing for a file that
+// isn't well formed, so this is strict.
 fn parse(svg: Str) -> Element {
-  var unclosed = List<Element>()
-  for event in xml.read_all(svg, xml.Limits {}) catch e { panic("it isn't XML: {e}") } {
-    match event {
-      :open(tag) => {
-        if tag.uri != "http://www.w3.org/2000/svg" { panic("{tag.name} isn't in SVG's namespace") }
-        attributes = Map.of(tag.attributes, pair => (copy pair.name, copy pair.value))
-        unclosed.push(Element { name: tag.name, attributes })
-      }
-      :text(text) => unclosed[unclosed.size - 1].text.add(text)
-      :close => {
-        closed = unclosed.pop() else panic("an element is open")
-        if unclosed.is_empty() { return closed }
-        unclosed[unclosed.size - 1].children.push(closed)
-      }
+  var unclosed: List<Element> = [element_of("file")]
+  for piece in (svg.strip_prefix("<") else panic("the file starts with a tag")).split('<') {
+    (tag, some(text)) = piece.cut('>') else panic("a tag has no end")
+    if not tag.starts_with("/") { unclosed.push(element_of(tag.trim_suffix("/"))) }
+    if tag.starts_with("/") or tag.ends_with("/") {
+      closed = unclosed.pop() else panic("the file is open")
+      if tag.starts_with("/") and tag != "/{closed.name}" { panic("{closed.name} isn't closed") }
+      unclosed[unclosed.size - 1].children.push(closed)
     }
+
+    unclosed[unclosed.size - 1].text.add(unescaped(text))
   }
 
-  panic("the file has no element")
+  [file] = unclosed else panic("an element isn't closed")
+  [root] = file.children else panic("the file has one element")
+  root
+}
+
+fn element_of(tag: Str) -> Element {
+  name = tag.cut(' ').0
+  var attributes = Map<Text, Text>(), rest = tag[name.size..]
+  while rest != "" {
+    (key, some(quoted)) = rest.cut_text(`="`) else panic("an attribute has no value: {tag}")
+    (value, some(after)) = quoted.cut('"') else panic("a value has no end: {tag}")
+    [word] = key.words().list() else panic("an attribute has no name: {tag}")
+    if key != " {word}" or attributes.has(word) { panic("an attribute is out of place: {tag}") }
+    attributes[word] = unescaped(value)
+    rest = after
+  }
+
+  Element { name, attributes }
+}
+
+fn unescaped(text: Str) -> Text {
+  plain = text.replace("&#39;", "'")
+  if plain.has('&') { panic("unknown escape: {text}") }
+  plain
 }
 
 fn Element.get(self, name: Str) -> Text? { copy @attributes.get(name) }
@@ -126,7 +147,7 @@ const styles: List<Text> = [
   "fill", "stroke", "stroke-opacity", "stroke-width", "font-size", "text-anchor",
 ]
 
-const other_attributes = "id href transform opacity viewBox x y width height x1 y1 x2 y2 cx cy r d stroke-linejoin font-family font-weight"
+const other_attributes = "xmlns id href transform opacity viewBox x y width height x1 y1 x2 y2 cx cy r d stroke-linejoin font-family font-weight"
 
 fn Pen.inside(take self, element: Element) -> Pen {
   for name, value in element.attributes {
@@ -214,11 +235,15 @@ fn bounds_of(kind: Kind, element: Element, pen: Pen) -> Bounds {
   match kind {
     :rect => pen.bounds(x, y, x + element.number("width"), y + element.number("height"))
     :line => {
-      [x1, y1, x2, y2] = arrays.map(["x1", "y1", "x2", "y2"], name => element.number(name))
-      pen.bounds(x1, y1, x2, y2)
+      pen.bounds(
+        element.number("x1"),
+        element.number("y1"),
+        element.number("x2"),
+        element.number("y2"),
+      )
     }
     :circle => {
-      [cx, cy, r] = arrays.map(["cx", "cy", "r"], name => element.number(name))
+      (cx, cy, r) = (element.number("cx"), element.number("cy"), element.number("r"))
       pen.bounds(cx - r, cy - r, cx + r, cy + r)
     }
     :path => {
