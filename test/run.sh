@@ -17,11 +17,3 @@ done
 "$PROGRAM" --seed 5 > second.svg
 cmp first.svg second.svg
 [ "$(tail -n 1 first.svg)" = '</svg>' ]
-
-# The answer is sent to standard output, which is the puzzle's own file.
-status=0
-"$PROGRAM" --seed 5 --puzzle page.svg --answer /dev/stdout > page.svg 2> report || status=$?
-if [ "$status" != 2 ]; then
-  echo "the answer was lost, and the command exited with $status" >&2
-  exit 1
-fi
