@@ -40,15 +40,19 @@ fn write_pictures(options: Options, made: Puzzle, seed: u64) {
     return
   }
 
+  // The names are compared before the save and after it. Replacing a file parts it from its other
+  // names, such as /dev/stdout, and a new file's names can't be compared until it exists.
+  was_one_file = names_one_file(options)
   if options.puzzle is some(file) { write_pages(file.path(), [puzzle_page]) }
-  if options.answer is some(file) {
-    // Two names can only be compared once the file exists, so this comes after the first save.
-    if options.puzzle is some(other) and io.is_same_file(file.path(), other.path()) {
-      fail SameFile {}
-    }
+  if was_one_file or names_one_file(options) { fail SameFile {} }
 
-    write_pages(file.path(), [answer_page])
-  }
+  if options.answer is some(file) { write_pages(file.path(), [answer_page]) }
+}
+
+fn names_one_file(options: Options) -> Bool {
+  options.puzzle is some(puzzle_file)
+    and options.answer is some(answer_file)
+    and io.is_same_file(puzzle_file.path(), answer_file.path())
 }
 
 fn report(exit_code: u8, message: Str) -> u8 {
