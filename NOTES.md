@@ -5,8 +5,16 @@
 - "Symmetrically" is read as a rule for the buildings alone. Numbers and lamps needn't be symmetric.
 - The spec gives no sizes. A side under 3 is refused, since a building there would often cut the town
   in two.
-- Should a small town be held closer to 22% buildings? Mirrored, a 5 by 7 one can have 11% and a 5 by
-  5 one 48%. That's left as it is, since a change would give printed seeds other puzzles (rule 6).
+- Should a small town be held closer to 22% buildings? Mirrored, a 5 by 7 one can have 11% and a 3 by
+  4 one 50%. That's left as it is, since a change would give printed seeds other puzzles (rule 6).
+- Should one seed give unrelated puzzles at different grades? At 10 by 10, about one seed in eight gives
+  hard and expert the same town and lamps, so one gives the other away. Seed 67 does so for medium too.
+  Mixing the grade into the seed would stop that, and break rule 6.
+- Should the two pictures be saved as a pair? They're saved in turn, so if the answer can't be written
+  (exit 3), the new puzzle stays beside any old answer. Two runs at once with the same files can leave
+  one's puzzle and the other's answer, and both exit with 0. Only the pages' numbers show it.
+- Should a huge town be refused? `--width 1000` is accepted, and by the growth in time it would run for
+  days in silence. The spec asks for a small town, but names no limit.
 
 ## Rules that must always hold
 1. In the answer, every street square is lit, no lamp lights another and every number is exact.
@@ -27,4 +35,4 @@
   of the area, so a few hundred is already too slow, and tens of thousands runs out of memory.
 - A picture replaces any file of that name. If `--puzzle` and `--answer` are one file, it gets the
   puzzle, and the command exits with 2.
-- The size, the grade and the seed are reported on standard error.
+- A run that succeeds reports the size, the grade and the seed on standard error.
