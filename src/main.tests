@@ -1,5 +1,5 @@
 // These tests run the real main on a simulated machine.
-import server/scenarios { CommandResult, check_all_or_nothing, read_file, run_command }
+import server/scenarios { CommandResult, check_all_or_nothing, read_file, run_command, write_file }
 import ./board { boards_in }
 import ./drawing { Drawing }
 import ./model { Model }
@@ -85,6 +85,28 @@ test "the answer never replaces the puzzle" with scenarios {
   with_tool(() => {
     expect run_command("--width 5 --seed 3 --puzzle p --answer ./p").exit_code == 2
     expect read_file("p") == picture.document([pages_for(small)[0]])
+  })
+}
+
+test "if the answer can't be written, the old puzzle stays" with scenarios {
+  (answer, reason) = each(("missing/a.svg", "no such file or folder"), ("old", "it's a folder"))
+  with_tool(() => {
+    write_file("p.svg", "old puzzle\n")
+    write_file("old/a.svg", "old answer\n")
+    expect run_command("--seed 2 --puzzle p.svg --answer {answer}") == CommandResult {
+      exit_code: 3,
+      stderr: "light-every-street: couldn't write the picture: \"{answer}\": {reason}\n",
+    }
+
+    expect read_file("p.svg") == "old puzzle\n" and read_file("old/a.svg") == "old answer\n"
+  })
+}
+
+test "if the answer can't be written, the puzzle isn't printed" with scenarios {
+  with_tool(() => {
+    result = run_command("--seed 2 --width 4 --puzzle /dev/stdout --answer missing/a.svg")
+    expect result.exit_code == 3 and result.stderr.contains("couldn't write")
+    expect result.stdout == ""
   })
 }
 
