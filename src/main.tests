@@ -1,5 +1,9 @@
 // These tests run the real main on a simulated machine.
-import server/scenarios { CommandResult, check_all_or_nothing, read_file, run_command, write_file }
+import file_details
+import file_trees
+import server/scenarios {
+  CommandResult, check_all_or_nothing, main_host, read_file, run_command, write_file,
+}
 import ./board { boards_in }
 import ./drawing { Drawing }
 import ./model { Model }
@@ -81,10 +85,112 @@ test "it saves each picture that's named, and prints neither" with scenarios {
   })
 }
 
-test "the answer never replaces the puzzle" with scenarios {
+fn all_files() -> Map<Text, List<u8>> { main_host().edit_disk(disk => disk.files) }
+
+// Checks that a run either saves every picture that's named, or fails and changes no file at all.
+fn save_all_or_none(puzzle: Str?, answer: Str?, may_leave_draft: Bool = false) -> CommandResult {
+  before = all_files()
+  var command = "--width 5 --seed 3", saved = copy before
+  [puzzle_page, answer_page] = pages_for(small)
+  for (option, name, page) in [("puzzle", puzzle, puzzle_page), ("answer", answer, answer_page)] {
+    file = name else continue
+    command.add(" --{option} {file}")
+    saved[file] = picture.document([page]).into_bytes()
+  }
+
+  result = run_command(command)
+  var after = all_files()
+  if may_leave_draft {
+    after.retain((name, _) => not file_trees.is_unfinished(name))
+  }
+
+  expect after == if result.exit_code == 0 { saved } else { before }
+  result
+}
+
+// Tries old files and new ones, in pairs and alone.
+fn each_choice_of_files() -> (Text?, Text?) {
+  write_file("old_p", "old puzzle")
+  write_file("old_a", "old answer")
+  each<(Text?, Text?)>(
+    ("old_p", "old_a"),
+    ("old_p", "a"),
+    ("p", "old_a"),
+    ("p", "a"),
+    ("old_p", none),
+    (none, "a"),
+  )
+}
+
+test "whichever write, sync or rename fails, it saves every picture or none" with scenarios {
   with_tool(() => {
-    expect run_command("--width 5 --seed 3 --puzzle p --answer ./p").exit_code == 2
-    expect read_file("p") == picture.document([pages_for(small)[0]])
+    (puzzle, answer) = each_choice_of_files()
+    changes_that_work = each(0..=30)
+    main_host().edit_disk(disk => { disk.failing_changes = [changes_that_work] })
+    expect save_all_or_none(puzzle, answer).exit_code is 0 | 3
+
+    // The last case ends before its fault, which shows that every change was tried.
+    if changes_that_work == 30 {
+      expect main_host().edit_disk(disk => disk.failing_changes.size) == 1
+    }
+  })
+}
+
+// If the library can't look at the hidden draft that it has just made, it doesn't remove it.
+test "whichever call to the disk fails, even a read, it saves every picture or none"
+    with scenarios {
+  with_tool(() => {
+    (puzzle, answer) = each_choice_of_files()
+    calls_that_work = each(0..=200)
+    main_host().edit_disk(disk => { disk.failing_calls = [calls_that_work] })
+    expect save_all_or_none(puzzle, answer, may_leave_draft: true).exit_code is 0 | 3
+    if calls_that_work == 200 {
+      expect main_host().edit_disk(disk => disk.failing_calls.size) == 1
+    }
+  })
+}
+
+test "if the disk hasn't room for both pictures, it saves neither" with scenarios {
+  [puzzle_page, answer_page] = pages_for(small)
+  puzzle_size = picture.document([puzzle_page]).size
+  answer_size = picture.document([answer_page]).size
+  with_tool(() => {
+    write_file("old_p", "")
+    write_file("old_a", "")
+    room = each(0, puzzle_size, answer_size, puzzle_size + answer_size - 1)
+    main_host().edit_disk(disk => { disk.free_bytes = room })
+    result = save_all_or_none(each("p", "old_p"), each("a", "old_a"))
+    expect result.exit_code == 3 and result.stderr.contains("the disk is full")
+  })
+}
+
+test "if either file is read-only, it saves neither" with scenarios {
+  with_tool(() => {
+    write_file("p", "old puzzle")
+    write_file("a", "old answer")
+    read_only = each("p", "a")
+    file_details.chmod("./{read_only}", 0o444)
+    result = save_all_or_none("p", "a")
+    expect result.exit_code == 3 and result.stderr.contains("\"{read_only}\": access is denied")
+  })
+}
+
+test "a file that can be written but not read is replaced" with scenarios {
+  with_tool(() => {
+    write_file("p", "old puzzle")
+    file_details.chmod("p", 0o200)
+    expect save_all_or_none("p", "a").exit_code == 0
+  })
+}
+
+test "one file for both pictures is refused, and nothing is saved" with scenarios {
+  with_tool(() => {
+    main_host().edit_disk(disk => { disk.ignores_case = true })
+    if each(false, true) { write_file("p.svg", "old puzzle\n") }
+    expect save_all_or_none("p.svg", each("p.svg", "./p.svg", "P.SVG")) == CommandResult {
+      exit_code: 2,
+      stderr: "light-every-street: --puzzle and --answer are one file, so nothing was saved\n",
+    }
   })
 }
 
