@@ -10,9 +10,6 @@
 - Should one seed give unrelated puzzles at different grades? At 10 by 10, about one seed in eight gives
   hard and expert the same town and lamps, so one gives the other away. Seed 67 does so for medium too.
   Mixing the grade into the seed would stop that, and break rule 6.
-- Should the two pictures be saved as a pair? They're saved in turn, so if the answer can't be written
-  (exit 3), the new puzzle stays beside any old answer. Two runs at once with the same files can leave
-  one's puzzle and the other's answer, and both exit with 0. Only the pages' numbers show it.
 - Should a huge town be refused? `--width 1000` is accepted, and by the growth in time it would run for
   days in silence. The spec asks for a small town, but names no limit.
 
@@ -23,6 +20,8 @@
 4. The town has the size that I asked for, and its buildings have the symmetry that I asked for.
 5. The pictures show that very puzzle and its answer, and the puzzle's picture gives no lamp away.
 6. The same seed and options give me the same puzzle again, in later versions too.
+7. A run that reports a failure has changed neither picture's file, within the limits in README.md.
+8. A run that succeeds has saved each picture that I named, whole, and both show the same puzzle.
 
 ## Other rules
 - Buildings are scattered until they fill 22% of the squares, or no more fit. With an odd side, moving
@@ -33,6 +32,9 @@
 - The search gives up after 1,000 towns. It never settles for an easier grade.
 - A side can be up to 16,777,216, which only keeps the arithmetic in range. Time grows with the square
   of the area, so a few hundred is already too slow, and tens of thousands runs out of memory.
-- A picture replaces any file of that name. If `--puzzle` and `--answer` are one file, it gets the
-  puzzle, and the command exits with 2.
+- A picture replaces any file of that name. If `--puzzle` and `--answer` are one file, by whatever
+  names, nothing is saved or sent, and the command exits with 2.
+- If both pictures go to pipes or devices, the puzzle is sent first.
+- A picture that's named for a pipe whose reader has gone can't be written, so that exits with 3. With
+  no picture named, the command then ends quietly, as others do after `| head`.
 - A run that succeeds reports the size, the grade and the seed on standard error.

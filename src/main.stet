@@ -4,6 +4,7 @@ import io
 import system
 import ./grid
 import ./maker { Request }
+import ./output { Output, SameFile }
 import ./picture { Page }
 import ./puzzle { Puzzle }
 import ./solver { Grade }
@@ -26,33 +27,22 @@ data Options {
 
 Options is cli.Cli { grade as "--grade", symmetry as "--symmetry" }
 
-type SameFile {}
-
-fn write_pages(path: Path?, pages: [Page]) {
-  io.save_or_print(path, add => add(picture.document(pages)))
-}
-
 fn write_pictures(options: Options, made: Puzzle, seed: u64) {
   puzzle_page = picture.puzzle_page(made.town, made.grade, seed)
   answer_page = picture.answer_page(made, seed)
   if options.puzzle is none and options.answer is none {
-    write_pages(none, [puzzle_page, answer_page])
+    io.save_or_print(none, add => add(picture.document([puzzle_page, answer_page])))
     return
   }
 
-  // The names are compared before the save and after it. Replacing a file parts it from its other
-  // names, such as /dev/stdout, and a new file's names can't be compared until it exists.
-  was_one_file = names_one_file(options)
-  if options.puzzle is some(file) { write_pages(file.path(), [puzzle_page]) }
-  if was_one_file or names_one_file(options) { fail SameFile {} }
-
-  if options.answer is some(file) { write_pages(file.path(), [answer_page]) }
+  var outputs = List<Output>()
+  if options.puzzle is some(file) { outputs.push(output_for(file, puzzle_page)) }
+  if options.answer is some(file) { outputs.push(output_for(file, answer_page)) }
+  output.write_together(outputs)
 }
 
-fn names_one_file(options: Options) -> Bool {
-  options.puzzle is some(puzzle_file)
-    and options.answer is some(answer_file)
-    and io.is_same_file(puzzle_file.path(), answer_file.path())
+fn output_for(file: cli.File, page: Page) -> Output {
+  Output { path: file.path(), contents: picture.document([page]) }
 }
 
 fn report(exit_code: u8, message: Str) -> u8 {
@@ -75,7 +65,7 @@ fn main() -> u8 {
 
   write_pictures(options, made, request.seed) catch e {
     return match e {
-      SameFile(_) => report(2, "--puzzle and --answer are one file, so only the puzzle was saved")
+      SameFile(_) => report(2, "--puzzle and --answer are one file, so nothing was saved")
       io.Error(error) => report(3, "couldn't write the picture: {error}")
     }
   }
