@@ -237,6 +237,16 @@ test "wrong options are refused" with scenarios {
   })
 }
 
+test "a huge town is refused" with scenarios {
+  (arguments, option) = each(("--width 3 --height 101", "--height"), ("--width 1000", "--width"))
+  with_tool(() => {
+    expect run_command("{arguments} --seed 1") == CommandResult {
+      exit_code: 2,
+      stderr: "light-every-street: {option} must be 3 to 100 (see --help)\n",
+    }
+  })
+}
+
 test "it says when it finds no puzzle, or can't save one" with scenarios {
   with_tool(() => {
     expect run_command("--width 3 --grade expert") == CommandResult {
