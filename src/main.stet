@@ -50,6 +50,9 @@ fn report(exit_code: u8, message: Str) -> u8 {
 }
 
 fn main() -> u8 {
+  // No command line can start a search for a town that no page has room for.
+  claim before maker.make(asked) { 3 <= asked.width <= 100 and 3 <= asked.height <= 100 }
+
   options = cli.read<Options>("light-every-street") catch e { return cli.report(e) }
   request = Request {
     width: options.width,

@@ -237,12 +237,34 @@ test "wrong options are refused" with scenarios {
   })
 }
 
+fn side_refusal(option: Str) -> CommandResult {
+  CommandResult {
+    exit_code: 2,
+    stderr: "light-every-street: {option} must be 3 to 100 (see --help)\n",
+  }
+}
+
 test "a huge town is refused" with scenarios {
-  (arguments, option) = each(("--width 3 --height 101", "--height"), ("--width 1000", "--width"))
+  (arguments, option) = each(
+    ("--width 3 --height 101", "--height"),
+    ("--width 1000", "--width"),
+    ("--width 100000000000000000000", "--width"),
+    ("--height 100000000000000000000", "--height"),
+  )
   with_tool(() => {
-    expect run_command("{arguments} --seed 1") == CommandResult {
-      exit_code: 2,
-      stderr: "light-every-street: {option} must be 3 to 100 (see --help)\n",
+    expect run_command("{arguments} --seed 1") == side_refusal(option)
+  })
+}
+
+test "a side is accepted just if it's 3 to 100" with scenarios {
+  side = each(-1..=110)
+  (option, width, height) = each(("--width", side, 3), ("--height", 3, side))
+  with_tool(() => {
+    result = run_command("--width {width} --height {height} --grade easy --seed 1")
+    if 3 <= side <= 100 {
+      expect result.exit_code == 0 and result.stderr.contains("made one {width} by {height} easy")
+    } else {
+      expect result == side_refusal(option)
     }
   })
 }
