@@ -10,8 +10,6 @@
 - Should one seed give unrelated puzzles at different grades? At 10 by 10, about one seed in eight gives
   hard and expert the same town and lamps, so one gives the other away. Seed 67 does so for medium too.
   Mixing the grade into the seed would stop that, and break rule 6.
-- Should a huge town be refused? `--width 1000` is accepted, and by the growth in time it would run for
-  days in silence. The spec asks for a small town, but names no limit.
 
 ## Rules that must always hold
 1. In the answer, every street square is lit, no lamp lights another and every number is exact.
@@ -19,7 +17,8 @@
 3. I get the grade that I asked for: its kind of step is enough, and the easier kinds are not.
 4. The town has the size that I asked for, and its buildings have the symmetry that I asked for.
 5. The pictures show that very puzzle and its answer, and the puzzle's picture gives no lamp away.
-6. The same seed and options give me the same puzzle again, in later versions too.
+6. The same seed and options give me the same puzzle again, in later versions too, for sides of
+   3 to 100.
 7. A run that reports a failure has changed neither picture's file, within the limits in README.md.
 8. A run that succeeds has saved each picture that I named, whole, and both show the same puzzle.
 
@@ -30,8 +29,6 @@
 - Numbers are removed until the grade's steps can spare no more of them, even if the grade's own step
   is needed sooner. If it's still not needed by then, the search starts a new town.
 - The search gives up after 1,000 towns. It never settles for an easier grade.
-- A side can be up to 16,777,216, which only keeps the arithmetic in range. Time grows with the square
-  of the area, so a few hundred is already too slow, and tens of thousands runs out of memory.
 - A picture replaces any file of that name. If `--puzzle` and `--answer` are one file, by whatever
   names, nothing is saved or sent, and the command exits with 2.
 - If both pictures go to pipes or devices, the puzzle is sent first.

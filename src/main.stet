@@ -2,7 +2,6 @@
 import cli
 import io
 import system
-import ./grid
 import ./maker { Request }
 import ./output { Output, SameFile }
 import ./picture { Page }
@@ -10,8 +9,9 @@ import ./puzzle { Puzzle }
 import ./solver { Grade }
 import ./symmetry { Symmetry }
 
-// A narrower town has no room for a building with a street on each side.
-type TownSide = Int where 3 <= it <= grid.max_side
+// A narrower town has no room for a building with a street on each side, and no page has room for a
+// wider one.
+type TownSide = Int where 3 <= it <= 100
 
 // Makes a lamp-placing puzzle. Prints an SVG picture of it beside its answer, unless you name a
 // file for either.
@@ -45,6 +45,15 @@ fn output_for(file: cli.File, page: Page) -> Output {
   Output { path: file.path(), contents: picture.document([page]) }
 }
 
+// For a number that's too long to read, cli only says that it's out of range.
+fn with_range(take error: cli.Error) -> cli.Error {
+  if error.reason is :invalid and "{error.name}" is "--width" | "--height" {
+    cli.invalid("light-every-street", "{error.name} must be 3 to 100")
+  } else {
+    error
+  }
+}
+
 fn report(exit_code: u8, message: Str) -> u8 {
   io.report(exit_code, "light-every-street: {system.unquoted_line(message)}")
 }
@@ -53,7 +62,7 @@ fn main() -> u8 {
   // No command line can start a search for a town that no page has room for.
   claim before maker.make(asked) { 3 <= asked.width <= 100 and 3 <= asked.height <= 100 }
 
-  options = cli.read<Options>("light-every-street") catch e { return cli.report(e) }
+  options = cli.read<Options>("light-every-street") catch e { return cli.report(with_range(e)) }
   request = Request {
     width: options.width,
     height: options.height else options.width,

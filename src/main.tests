@@ -269,6 +269,22 @@ test "a side is accepted just if it's 3 to 100" with scenarios {
   })
 }
 
+test "the longest and the tallest towns are saved" with scenarios {
+  (arguments, report) = each(
+    ("--width 100 --height 3 --grade easy --seed 1", "100 by 3 easy"),
+    ("--width 3 --height 100 --grade hard --seed 2", "3 by 100 hard"),
+  )
+  with_tool(() => {
+    result = run_command("{arguments} --puzzle p.svg --answer a.svg")
+    expect result.exit_code == 0 and result.stdout == "" and result.stderr.contains(report)
+    expect read_file("p.svg") is not none and read_file("a.svg") is not none
+  })
+}
+
+test "the help gives each side's range" with scenarios {
+  with_tool(() => { expect run_command("--help").stdout.count("(3 to 100)") == 2 })
+}
+
 test "it says when it finds no puzzle, or can't save one" with scenarios {
   with_tool(() => {
     expect run_command("--width 3 --grade expert") == CommandResult {

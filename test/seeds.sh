@@ -32,6 +32,11 @@ check 1638284381 one_puzzle --seed 3 --width 15 --symmetry quarter-turn --grade 
 check 2480257372 one_puzzle --seed 4 --width 30 --grade easy
 check 110910088 one_puzzle --seed 5 --width 40 --height 25 --grade hard
 
+# These are the longest, the tallest and the largest towns.
+check 3781136124 one_puzzle --seed 1 --width 100 --height 3 --grade easy
+check 2178677238 one_puzzle --seed 2 --width 3 --height 100 --grade hard
+check 1208492485 one_puzzle --seed 1 --width 100 --grade easy
+
 # A small change, such as when a town is abandoned, only alters a few seeds' puzzles.
 check 2319625185 forty_puzzles --width 4 --grade easy
 check 1704840316 forty_puzzles --width 6 --grade easy --symmetry mirror
