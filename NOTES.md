@@ -1,15 +1,7 @@
 # Notes
 
 ## Open questions
-- The spec names no grades. There are four here, one for each kind of step that the solver knows.
-- "Symmetrically" is read as a rule for the buildings alone. Numbers and lamps needn't be symmetric.
-- The spec gives no sizes. A side under 3 is refused, since a building there would often cut the town
-  in two.
-- Should a small town be held closer to 22% buildings? Mirrored, a 5 by 7 one can have 11% and a 3 by
-  4 one 50%. That's left as it is, since a change would give printed seeds other puzzles (rule 6).
-- Should one seed give unrelated puzzles at different grades? At 10 by 10, about one seed in eight gives
-  hard and expert the same town and lamps, so one gives the other away. Seed 67 does so for medium too.
-  Mixing the grade into the seed would stop that, and break rule 6.
+None.
 
 ## Rules that must always hold
 1. In the answer, every street square is lit, no lamp lights another and every number is exact.
@@ -23,12 +15,14 @@
 8. A run that succeeds has saved each picture that I named, whole, and both show the same puzzle.
 
 ## Other rules
+- Only the buildings are symmetric. Numbers and lamps needn't be.
 - Buildings are scattered until they fill 22% of the squares, or no more fit. With an odd side, moving
   one to or from a middle line changes their count, so a small town can end up far from 22%.
 - No four buildings form a solid square, and all the streets are connected.
 - Numbers are removed until the grade's steps can spare no more of them, even if the grade's own step
   is needed sooner. If it's still not needed by then, the search starts a new town.
-- The search gives up after 1,000 towns. It never settles for an easier grade.
+- The search gives up after 1,000 towns. It never settles for an easier grade. It needn't find every
+  kind of puzzle that exists, such as the 3 by 3 hard ones.
 - A picture replaces any file of that name. If `--puzzle` and `--answer` are one file, by whatever
   names, nothing is saved or sent, and the command exits with 2.
 - If both pictures go to pipes or devices, the puzzle is sent first.
