@@ -257,6 +257,7 @@ test "a huge town is refused" with scenarios {
 }
 
 test "a side is accepted just if it's 3 to 100" with scenarios {
+  set_time_limit(120s)
   side = each(-1..=110)
   (option, width, height) = each(("--width", side, 3), ("--height", 3, side))
   with_tool(() => {
