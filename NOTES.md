@@ -11,8 +11,13 @@ None.
 5. The pictures show that very puzzle and its answer, and the puzzle's picture gives no lamp away.
 6. The same seed and options give me the same puzzle again, in later versions too, for sides of
    3 to 100.
-7. A run that reports a failure has changed neither picture's file, within the limits in README.md.
-8. A run that succeeds has saved each picture that I named, whole, and both show the same puzzle.
+7. A run that reports a failure has changed none of the files that I named, within the limits in
+   README.md.
+8. A run that succeeds has saved each output that I named, whole, and all are of the same puzzle.
+9. Every line of the steps follows from the town and the lines before it, with no guess, and the
+   numbered lines place exactly the answer's lamps.
+10. The hardest kind of step in the solution is the puzzle's grade.
+11. Asking for the steps never changes the puzzle, and without them every output is as before.
 
 ## Other rules
 - Only the buildings are symmetric. Numbers and lamps needn't be.
@@ -23,9 +28,20 @@ None.
   is needed sooner. If it's still not needed by then, the search starts a new town.
 - The search gives up after 1,000 towns. It never settles for an easier grade. It needn't find every
   kind of puzzle that exists, such as the 3 by 3 hard ones.
-- A picture replaces any file of that name. If `--puzzle` and `--answer` are one file, by whatever
-  names, nothing is saved or sent, and the command exits with 2.
-- If both pictures go to pipes or devices, the puzzle is sent first.
-- A picture that's named for a pipe whose reader has gone can't be written, so that exits with 3. With
-  no picture named, the command then ends quietly, as others do after `| head`.
+- A step decides at least one open square, and lists all those that it rules out or gives a lamp, in
+  reading order. The steps end when no square is open.
+- The next step is of the easiest kind that's possible, and the one of that kind whose first-named
+  square comes first in reading order. If several rules are broken, the first in that order is named.
+- The blocking and what-if steps are then dropped, last first, wherever the rest still hold and finish
+  the puzzle. Only that shorter solution is printed, with counting and last lights taken afresh.
+- A what-if's chain has no step that could be left out within its three rounds. It needn't be the
+  shortest chain there is. Its steps are printed round by round.
+- On the largest town, asking for the steps at most doubles the run's time.
+- With `--steps`, both pictures label their columns and rows, clear of everything else.
+- An output replaces any file of that name. If any two of `--puzzle`, `--answer` and `--steps` are one
+  file, by whatever names, nothing is saved or sent, and the command names those two and exits with 2.
+  If all three are, it names the first two. If the third can't be written, it may exit with 3 for that.
+- Pipes and devices get the puzzle, the answer and the steps, in that order.
+- An output that's named for a pipe whose reader has gone can't be written, so that exits with 3. With
+  no output named, the command then ends quietly, as others do after `| head`.
 - A run that succeeds reports the size, the grade and the seed on standard error.
