@@ -119,3 +119,63 @@ pub fn Model.undecided(self, kinds: Int, what_if_rounds: Int = 3) -> List<Int> {
     pencil.crosses.extend(refuted)
   }
 }
+
+// The rest of this file writes out a worked solution, for a town of up to 26 columns.
+fn Model.name(self, square: Int) -> Text {
+  "{"ABCDEFGHIJKLMNOPQRSTUVWXYZ"[square % @width..][..1]}{square / @width + 1}"
+}
+
+fn Model.names(self, squares: [Int]) -> Text { squares.map(square => @name(square)).join(", ") }
+
+// A line of the solution, the square that it names first, and the marks that it adds.
+data Line { text: Text, square: Int, lamps: List<Int> = [], crosses: List<Int> = [] }
+
+fn Pencil.after(self, line: Line) -> Pencil {
+  Pencil { lamps: @lamps + line.lamps, crosses: @crosses + line.crosses }
+}
+
+// Lists the counting steps that are possible, and then the last lights, each in reading order.
+fn Model.easy_lines(self, pencil: Pencil) -> List<Line> {
+  open = @open(pencil)
+  var lines = List<Line>()
+  for square in @squares() {
+    number = @number(square) else continue
+    sides = open.filter(side => @touches(side, square))
+    missing = number - pencil.lamps.count(lamp => @touches(lamp, square))
+    start = "Counting: the {number} at {@name(square)}"
+    if sides.is_empty() { continue }
+    if missing == 0 {
+      lines.push(Line { text: "{start} rules out {@names(sides)}.", square, crosses: sides })
+    } else if missing == sides.size {
+      lamps = if missing == 1 { "a lamp" } else { "lamps" }
+      lines.push(Line { text: "{start} needs {lamps} at {@names(sides)}.", square, lamps: sides })
+    }
+  }
+
+  for square in @streets() {
+    sources = open.filter(source => @sees(source, square))
+    if sources.size == 1 and not @is_lit(pencil.lamps, square) {
+      text = "Last light: {@name(square)} needs a lamp at {@names(sources)}."
+      lines.push(Line { text, square, lamps: sources })
+    }
+  }
+
+  lines
+}
+
+fn Model.take_easy_lines(self, edit pencil: Pencil) -> List<Text> {
+  var texts = List<Text>()
+  while @easy_lines(pencil) is [line, ..] {
+    texts.push(line.text)
+    pencil = pencil.after(line)
+  }
+
+  texts
+}
+
+// Returns the lines below the heading.
+pub fn Model.solution(self) -> List<Text> {
+  var pencil = Pencil {}
+  texts = @take_easy_lines(edit pencil)
+  List.filled_by(texts.size, index => "{index + 1}. {texts[index]}") + ["Solved."]
+}

@@ -1,7 +1,10 @@
 // Finds lamps as a reader would, by steps that never guess.
 import ./answer { is_answer }
 import ./grid { Grid, Spot }
-import ./town { Town }
+import ./puzzle { Puzzle }
+import ./town { Number, Town }
+
+part steps
 
 // Each grade allows its own kind of step, and those of the grades above it in this table.
 pub table Grade | step: Str {

@@ -1,0 +1,63 @@
+import ./maker { Request }
+import ./model { Model }
+import ./sketch { sketch_of }
+import ./solver { Grade }
+
+test column_name {
+  0   => "A"
+  25  => "Z"
+  26  => "AA"
+  27  => "AB"
+  51  => "AZ"
+  52  => "BA"
+  99  => "CV"
+  702 => "AAA"
+}
+
+fn made(width: grid.Side, height: grid.Side, grade: Grade, seed: u64) -> Puzzle {
+  maker.make(Request { width, height, symmetry: :half_turn, grade, seed })
+    else panic("there are such puzzles")
+}
+
+test "counting steps come in reading order, and list their squares in it" {
+  expect worked_solution(made(5, 5, :easy, 1), 1) == """
+    Light Every Street no. 1: 5 by 5, easy
+    1. Counting: the 0 at C4 rules out C3, B4, D4, C5.
+    2. Counting: the 2 at A5 needs lamps at A4, B5.
+    3. Counting: the 2 at C2 needs lamps at C1, D2.
+    4. Counting: the 1 at E4 needs a lamp at E3.
+    Solved.
+
+    """
+}
+
+test "a last light waits until there's no counting to do" {
+  expect worked_solution(made(28, 3, :medium, 1), 1) == """
+    Light Every Street no. 1: 28 by 3, medium
+    1. Counting: the 0 at A1 rules out A2.
+    2. Counting: the 3 at L1 needs lamps at K1, M1, L2.
+    3. Counting: the 0 at V3 rules out V2, U3, W3.
+    4. Counting: the 0 at AB3 rules out AB2.
+    5. Last light: AB1 needs a lamp at AB1.
+    6. Counting: the 1 at AA1 rules out Z1, AA2.
+    7. Counting: the 1 at AA3 needs a lamp at Z3.
+    8. Counting: the 2 at X2 needs lamps at W2, Y2.
+    9. Last light: A3 needs a lamp at A3.
+    10. Counting: the 1 at B3 rules out B2, C3.
+    11. Counting: the 1 at B1 needs a lamp at C1.
+    12. Counting: the 2 at G1 needs lamps at H1, G2.
+    13. Last light: B2 needs a lamp at D2.
+    14. Counting: the 1 at E3 needs a lamp at F3.
+    15. Counting: the 1 at O2 needs a lamp at P2.
+    16. Last light: R3 needs a lamp at R3.
+    17. Last light: T3 needs a lamp at T3.
+    Solved.
+
+    """
+}
+
+test "any seed's solution is the model's" (seed: u64) {
+  puzzle = made(7, 6, each(Grade.easy, Grade.medium), seed)
+  lines = worked_solution(puzzle, seed).lines().map(line => copy line)
+  expect lines[1..] == Model(sketch_of(puzzle.town, Set())).solution()
+}
