@@ -173,9 +173,64 @@ fn Model.take_easy_lines(self, edit pencil: Pencil) -> List<Text> {
   texts
 }
 
+// Lists the broken rules, in reading order.
+fn Model.broken_rules(self, pencil: Pencil) -> List<Text> {
+  possible = pencil.lamps + @open(pencil)
+  var rules = List<Text>()
+  for square in @squares() {
+    if @is_street(square) and not @is_lit(possible, square) { rules.push("{@name(square)} dark") }
+    number = @number(square) else continue
+    building = "the {number} at {@name(square)}"
+    if possible.count(lamp => @touches(lamp, square)) < number { rules.push("{building} short") }
+    if pencil.lamps.count(lamp => @touches(lamp, square)) > number {
+      rules.push("{building} with too many")
+    }
+  }
+
+  rules
+}
+
+// Returns the line that rules out this lamp, if it holds.
+fn Model.hard_line(self, pencil: Pencil, lamp: Int) -> Line? {
+  if not @open(pencil).has(lamp) { return none }
+
+  [broken, ..] = @broken_rules(Pencil { ..pencil, lamps: pencil.lamps + [lamp] }) else return none
+  text = "Blocking: a lamp at {@name(lamp)} would leave {broken}."
+  Line { text, square: lamp, crosses: [lamp] }
+}
+
+// Takes these hard steps, with the easy ones around them. Returns none unless each of them holds,
+// and they finish the puzzle.
+fn Model.replay(self, hard_steps: [Int]) -> List<Text>? {
+  var pencil = Pencil {}
+  var texts = @take_easy_lines(edit pencil)
+  for lamp in hard_steps {
+    line = try @hard_line(pencil, lamp)
+    pencil = pencil.after(line)
+    texts.push(line.text)
+    texts.append(@take_easy_lines(edit pencil))
+  }
+
+  if @open(pencil).is_empty() { texts } else { none }
+}
+
 // Returns the lines below the heading.
 pub fn Model.solution(self) -> List<Text> {
-  var pencil = Pencil {}
-  texts = @take_easy_lines(edit pencil)
+  var pencil = Pencil {}, hard_steps = List<Int>()
+  loop {
+    _ = @take_easy_lines(edit pencil)
+    open = @open(pencil)
+    lamp = open.first_where(lamp => @is_refuted(pencil, lamp, 0)) else break
+    hard_steps.push(lamp)
+    pencil.crosses.push(lamp)
+  }
+
+  for at in reverse 0..hard_steps.size {
+    var rest = copy hard_steps
+    rest.remove(at)
+    if @replay(rest) is not none { hard_steps = rest }
+  }
+
+  texts = @replay(hard_steps) else panic("the steps finish the puzzle")
   List.filled_by(texts.size, index => "{index + 1}. {texts[index]}") + ["Solved."]
 }

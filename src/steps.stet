@@ -4,15 +4,29 @@ part of solver
 // A step gives each of its squares a lamp, or rules them all out. They're in reading order.
 pub data Step { reason: Reason, squares: List<Spot>, has_lamps: Bool }
 
-pub type Reason = counting(building: Spot, number: Number) | last_light(dark: Spot)
+pub type Reason =
+  | counting(building: Spot, number: Number)
+  | last_light(dark: Spot)
+  | blocking(broken: BrokenRule)
+
+pub type BrokenRule = dark(Spot) | short(Spot, Number) | too_many(Spot, Number)
 
 pub fn explain(puzzle: Puzzle) -> List<Step> {
-  require puzzle.grade is :easy | :medium
+  require puzzle.grade is not :expert
 
-  solver = Solver(puzzle.town, puzzle.grade)
-  var sheet = Sheet(puzzle.town), steps = List<Step>()
-  solver.take_easy_steps(edit sheet, edit steps) catch Contradiction(_) {
+  Solver(puzzle.town, puzzle.grade).worked_steps() catch Contradiction(_) {
     panic("a puzzle has an answer")
+  }
+}
+
+fn Solver.worked_steps(self) -> List<Step> {
+  var sheet = Sheet(@town), steps = List<Step>()
+  @take_easy_steps(edit sheet, edit steps)
+  for refutation in @needed_refutations() {
+    step = @hard_step(sheet, refutation)
+    @take_step(edit sheet, step)
+    steps.push(step)
+    @take_easy_steps(edit sheet, edit steps)
   }
 
   steps
@@ -57,4 +71,63 @@ fn Solver.take_step(self, edit sheet: Sheet, step: Step) {
   for square in step.squares {
     if step.has_lamps { @place_lamp(edit sheet, square) } else { @cross_out(edit sheet, square) }
   }
+}
+
+// A hard step without its argument: a lamp here would break a rule within this many rounds.
+type Refutation { lamp: Spot, rounds: Size }
+
+// Takes the first hard step wherever the easy ones run out, and then drops each of those, last
+// first, that the rest can do without.
+fn Solver.needed_refutations(self) -> List<Refutation> {
+  var sheet = Sheet(@town), taken = List<(Sheet, Refutation)>()
+  @settle(edit sheet)
+  while @first_refutation(sheet) is some(refutation) {
+    taken.push((sheet, refutation))
+    @cross_out(edit sheet, refutation.lamp)
+    @settle(edit sheet)
+  }
+
+  var needed = List<Refutation>()
+  for (before, refutation) in reverse taken {
+    if not @is_finished_by(before, needed) { needed.insert(0, refutation) }
+  }
+
+  needed
+}
+
+fn Solver.first_refutation(self, sheet: Sheet) -> Refutation? {
+  lamp = try sheet.marked(:open).first_where(spot => @is_lamp_refuted(sheet, spot, 0))
+  Refutation { lamp, rounds: 0 }
+}
+
+// Leaving steps out only leaves fewer marks. So each of the others still finds its square open, and
+// can't have become a step of an easier kind.
+fn Solver.is_finished_by(self, take sheet: Sheet, refutations: [Refutation]) -> Bool {
+  for refutation in refutations {
+    if not @is_lamp_refuted(sheet, refutation.lamp, refutation.rounds) { return false }
+    @cross_out(edit sheet, refutation.lamp)
+    @settle(edit sheet)
+  }
+
+  sheet.marked(:open).is_empty()
+}
+
+fn Solver.hard_step(self, sheet: Sheet, refutation: Refutation) -> Step {
+  var trial = copy sheet
+  @place_lamp(edit trial, refutation.lamp)
+  broken = @first_broken_rule(trial) else panic("this lamp is refuted")
+  Step { reason: :blocking(broken), squares: [refutation.lamp], has_lamps: false }
+}
+
+fn Solver.first_broken_rule(self, sheet: Sheet) -> BrokenRule? {
+  broken = sheet.to_review.filter(spot => @is_broken(sheet, spot))
+  spot = try broken.min_by(spot => (spot.y, spot.x))
+  number = @town.number_at(spot) else return :dark(spot)
+  has_too_many = sheet.count(@places.at(spot), :lamp) > number
+  if has_too_many { :too_many(spot, number) } else { :short(spot, number) }
+}
+
+fn Solver.is_broken(self, sheet: Sheet, spot: Spot) -> Bool {
+  _ = @forced_by(sheet, spot) catch Contradiction(_) { return true }
+  false
 }

@@ -1,7 +1,7 @@
 // Puts a worked solution into words, and names the columns and rows that it refers to.
 import ./grid { Spot }
 import ./puzzle { Puzzle }
-import ./solver { Step }
+import ./solver { BrokenRule, Step }
 
 pub fn worked_solution(puzzle: Puzzle, seed: u64) -> Text {
   size = "{puzzle.town.squares.width} by {puzzle.town.squares.height}"
@@ -21,10 +21,21 @@ fn describe(step: Step) -> Text {
   }
 
   match step.reason {
-    :counting(building, number) => "Counting: the {number} at {square_name(building)} {effect}."
+    :counting(building, number) => "Counting: {number_name(building, number)} {effect}."
     :last_light(dark) => "Last light: {square_name(dark)} {effect}."
+    :blocking(broken) => "Blocking: a lamp at {squares} would leave {describe_broken(broken)}."
   }
 }
+
+fn describe_broken(rule: BrokenRule) -> Text {
+  match rule {
+    :dark(street) => "{square_name(street)} dark"
+    :short(building, number) => "{number_name(building, number)} short"
+    :too_many(building, number) => "{number_name(building, number)} with too many"
+  }
+}
+
+fn number_name(building: Spot, number: Int) -> Text { "the {number} at {square_name(building)}" }
 
 fn square_name(spot: Spot) -> Text { column_name(spot.x) + row_name(spot.y) }
 

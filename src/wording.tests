@@ -56,8 +56,37 @@ test "a last light waits until there's no counting to do" {
     """
 }
 
+test "blocking names the rule that the lamp would break" {
+  expect worked_solution(made(5, 5, :hard, 1), 1) == """
+    Light Every Street no. 1: 5 by 5, hard
+    1. Blocking: a lamp at B4 would leave the 1 at A5 short.
+    2. Counting: the 3 at C4 needs lamps at C3, D4, C5.
+    3. Counting: the 3 at C2 needs lamps at C1, B2.
+    4. Counting: the 1 at A5 needs a lamp at A4.
+    5. Last light: E2 needs a lamp at E2.
+    Solved.
+
+    """
+}
+
+test "blocking steps that only lead somewhere together are both kept" {
+  expect worked_solution(made(5, 5, :hard, 8), 8) == """
+    Light Every Street no. 8: 5 by 5, hard
+    1. Counting: the 0 at D2 rules out D1, C2, D3.
+    2. Counting: the 3 at D4 needs lamps at C4, E4, D5.
+    3. Blocking: a lamp at A1 would leave the 2 at B2 short.
+    4. Blocking: a lamp at A3 would leave the 2 at B2 short.
+    5. Last light: A2 needs a lamp at A2.
+    6. Last light: B3 needs a lamp at B3.
+    7. Counting: the 2 at B2 rules out B1.
+    8. Last light: B1 needs a lamp at E1.
+    Solved.
+
+    """
+}
+
 test "any seed's solution is the model's" (seed: u64) {
-  puzzle = made(7, 6, each(Grade.easy, Grade.medium), seed)
+  puzzle = made(7, 6, each(Grade.easy, Grade.medium, Grade.hard), seed)
   lines = worked_solution(puzzle, seed).lines().map(line => copy line)
   expect lines[1..] == Model(sketch_of(puzzle.town, Set())).solution()
 }
