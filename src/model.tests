@@ -120,18 +120,20 @@ pub fn Model.undecided(self, kinds: Int, what_if_rounds: Int = 3) -> List<Int> {
   }
 }
 
-// The rest of this file writes out a worked solution, for a town of up to 26 columns.
+// The rest of this file checks a worked solution, for a town of up to 26 columns.
 fn Model.name(self, square: Int) -> Text {
   "{"ABCDEFGHIJKLMNOPQRSTUVWXYZ"[square % @width..][..1]}{square / @width + 1}"
 }
 
 fn Model.names(self, squares: [Int]) -> Text { squares.map(square => @name(square)).join(", ") }
 
-// A line of the solution, the square that it names first, and the marks that it adds.
-data Line { text: Text, square: Int, lamps: List<Int> = [], crosses: List<Int> = [] }
+// A line of the solution, the square that it names first, and the marks that it adds. The kinds of
+// step are numbered from 1 for counting to 4 for a what-if.
+data Line { text: Text, kind: Int, square: Int, lamps: List<Int> = [], crosses: List<Int> = [] }
 
 fn Pencil.after(self, line: Line) -> Pencil {
-  Pencil { lamps: @lamps + line.lamps, crosses: @crosses + line.crosses }
+  new_lamps = line.lamps.filter(lamp => not @lamps.has(lamp))
+  Pencil { lamps: @lamps + new_lamps, crosses: @crosses + line.crosses }
 }
 
 // Lists the counting steps that are possible, and then the last lights, each in reading order.
@@ -145,10 +147,11 @@ fn Model.easy_lines(self, pencil: Pencil) -> List<Line> {
     start = "Counting: the {number} at {@name(square)}"
     if sides.is_empty() { continue }
     if missing == 0 {
-      lines.push(Line { text: "{start} rules out {@names(sides)}.", square, crosses: sides })
+      text = "{start} rules out {@names(sides)}."
+      lines.push(Line { text, kind: 1, square, crosses: sides })
     } else if missing == sides.size {
-      lamps = if missing == 1 { "a lamp" } else { "lamps" }
-      lines.push(Line { text: "{start} needs {lamps} at {@names(sides)}.", square, lamps: sides })
+      text = "{start} needs {if missing == 1 { "a lamp" } else { "lamps" }} at {@names(sides)}."
+      lines.push(Line { text, kind: 1, square, lamps: sides })
     }
   }
 
@@ -156,21 +159,21 @@ fn Model.easy_lines(self, pencil: Pencil) -> List<Line> {
     sources = open.filter(source => @sees(source, square))
     if sources.size == 1 and not @is_lit(pencil.lamps, square) {
       text = "Last light: {@name(square)} needs a lamp at {@names(sources)}."
-      lines.push(Line { text, square, lamps: sources })
+      lines.push(Line { text, kind: 2, square, lamps: sources })
     }
   }
 
   lines
 }
 
-fn Model.take_easy_lines(self, edit pencil: Pencil) -> List<Text> {
-  var texts = List<Text>()
+fn Model.take_easy_lines(self, edit pencil: Pencil) -> List<Line> {
+  var lines = List<Line>()
   while @easy_lines(pencil) is [line, ..] {
-    texts.push(line.text)
+    lines.push(line)
     pencil = pencil.after(line)
   }
 
-  texts
+  lines
 }
 
 // Lists the broken rules, in reading order.
@@ -190,39 +193,54 @@ fn Model.broken_rules(self, pencil: Pencil) -> List<Text> {
   rules
 }
 
-// Returns the line that rules out this lamp, if it holds.
-fn Model.hard_line(self, pencil: Pencil, lamp: Int) -> Line? {
-  if not @open(pencil).has(lamp) { return none }
+// Returns the line of this kind that rules out this lamp, if it holds.
+fn Model.hard_line(self, pencil: Pencil, kind: Int, lamp: Int) -> Line? {
+  if not @open(pencil).has(lamp) or not @is_refuted(pencil, lamp, if kind == 3 { 0 } else { 3 }) {
+    return none
+  }
 
-  [broken, ..] = @broken_rules(Pencil { ..pencil, lamps: pencil.lamps + [lamp] }) else return none
-  text = "Blocking: a lamp at {@name(lamp)} would leave {broken}."
-  Line { text, square: lamp, crosses: [lamp] }
+  text = if kind == 3 {
+    broken = @broken_rules(Pencil { ..pencil, lamps: pencil.lamps + [lamp] })
+    "Blocking: a lamp at {@name(lamp)} would leave {broken[0]}."
+  } else {
+    "What if a lamp stood at {@name(lamp)}?"
+  }
+
+  Line { text, kind, square: lamp, crosses: [lamp] }
+}
+
+fn Model.first_hard_line(self, pencil: Pencil) -> Line? {
+  for kind in [3, 4] {
+    for lamp in @open(pencil) {
+      if @hard_line(pencil, kind, lamp) is some(line) { return line }
+    }
+  }
+
+  none
 }
 
 // Takes these hard steps, with the easy ones around them. Returns none unless each of them holds,
 // and they finish the puzzle.
-fn Model.replay(self, hard_steps: [Int]) -> List<Text>? {
+fn Model.replay(self, hard_steps: [Line]) -> List<Line>? {
   var pencil = Pencil {}
-  var texts = @take_easy_lines(edit pencil)
-  for lamp in hard_steps {
-    line = try @hard_line(pencil, lamp)
+  var lines = @take_easy_lines(edit pencil)
+  for step in hard_steps {
+    line = try @hard_line(pencil, step.kind, step.square)
     pencil = pencil.after(line)
-    texts.push(line.text)
-    texts.append(@take_easy_lines(edit pencil))
+    lines.push(line)
+    lines.append(@take_easy_lines(edit pencil))
   }
 
-  if @open(pencil).is_empty() { texts } else { none }
+  if @open(pencil).is_empty() { lines } else { none }
 }
 
-// Returns the lines below the heading.
-pub fn Model.solution(self) -> List<Text> {
-  var pencil = Pencil {}, hard_steps = List<Int>()
+fn Model.numbered_lines(self) -> List<Line> {
+  var pencil = Pencil {}, hard_steps = List<Line>()
   loop {
     _ = @take_easy_lines(edit pencil)
-    open = @open(pencil)
-    lamp = open.first_where(lamp => @is_refuted(pencil, lamp, 0)) else break
-    hard_steps.push(lamp)
-    pencil.crosses.push(lamp)
+    line = @first_hard_line(pencil) else break
+    hard_steps.push(line)
+    pencil = pencil.after(line)
   }
 
   for at in reverse 0..hard_steps.size {
@@ -231,6 +249,63 @@ pub fn Model.solution(self) -> List<Text> {
     if @replay(rest) is not none { hard_steps = rest }
   }
 
-  texts = @replay(hard_steps) else panic("the steps finish the puzzle")
-  List.filled_by(texts.size, index => "{index + 1}. {texts[index]}") + ["Solved."]
+  @replay(hard_steps) else panic("the steps finish the puzzle")
+}
+
+// Checks all that's below a solution's heading. The sketch has to show the answer's lamps.
+pub fn Model.check_solution(self, solution: Str, hardest_kind: Int) {
+  printed = solution.lines()
+  lines = @numbered_lines()
+  var pencil = Pencil {}, at = 1
+  for index, line in lines {
+    expect printed[at] == "{index + 1}. {line.text}"
+    at += 1
+    if line.kind == 4 {
+      var argument = List<Text>()
+      while printed[at].strip_prefix("    ") is some(text) {
+        argument.push(text)
+        at += 1
+      }
+
+      @check_argument(Pencil { ..pencil, lamps: pencil.lamps + [line.square] }, argument)
+    }
+
+    pencil = pencil.after(line)
+  }
+
+  expect printed[at..] == ["Solved."]
+  expect pencil.lamps.sorted() == @lamps() and lines.map(line => line.kind).max() == hardest_kind
+}
+
+fn Model.check_argument(self, supposed: Pencil, argument: [Text]) {
+  var pencil = copy supposed, sources = List<Int>(), rounds = 0, round = List<Line>()
+  for text in argument[..argument.size - 1] {
+    possible = @easy_lines(pencil)
+    line = possible.first_where(other => other.text == text) else panic("this is false: {text}")
+    if not round.any(other => other.square == line.square) {
+      rounds += 1
+      round = possible
+    }
+
+    sources.push(line.square)
+    pencil = pencil.after(line)
+  }
+
+  expect rounds <= 3
+  expect argument.last() == "That would leave {@broken_rules(pencil)[0]}."
+  for spare in sources {
+    expect not @breaks_a_rule(supposed, sources.filter(source => source != spare))
+  }
+}
+
+// Takes three rounds of the easy steps that name one of these squares first.
+fn Model.breaks_a_rule(self, supposed: Pencil, sources: [Int]) -> Bool {
+  var pencil = copy supposed
+  for _ in 0..3 {
+    for line in @easy_lines(pencil) {
+      if sources.has(line.square) { pencil = pencil.after(line) }
+    }
+  }
+
+  @is_broken(pencil)
 }

@@ -8,12 +8,14 @@ pub type Reason =
   | counting(building: Spot, number: Number)
   | last_light(dark: Spot)
   | blocking(broken: BrokenRule)
+  | what_if(argument: Argument)
+
+// The easy steps that follow from a supposed lamp, and the rule that they leave broken.
+pub data Argument { chain: List<Step>, broken: BrokenRule }
 
 pub type BrokenRule = dark(Spot) | short(Spot, Number) | too_many(Spot, Number)
 
 pub fn explain(puzzle: Puzzle) -> List<Step> {
-  require puzzle.grade is not :expert
-
   Solver(puzzle.town, puzzle.grade).worked_steps() catch Contradiction(_) {
     panic("a puzzle has an answer")
   }
@@ -96,8 +98,13 @@ fn Solver.needed_refutations(self) -> List<Refutation> {
 }
 
 fn Solver.first_refutation(self, sheet: Sheet) -> Refutation? {
-  lamp = try sheet.marked(:open).first_where(spot => @is_lamp_refuted(sheet, spot, 0))
-  Refutation { lamp, rounds: 0 }
+  open = sheet.marked(:open)
+  for rounds in [0, what_if_rounds] {
+    lamp = open.first_where(spot => @is_lamp_refuted(sheet, spot, rounds)) else continue
+    return Refutation { lamp, rounds }
+  }
+
+  none
 }
 
 // Leaving steps out only leaves fewer marks. So each of the others still finds its square open, and
@@ -113,10 +120,58 @@ fn Solver.is_finished_by(self, take sheet: Sheet, refutations: [Refutation]) -> 
 }
 
 fn Solver.hard_step(self, sheet: Sheet, refutation: Refutation) -> Step {
-  var trial = copy sheet
+  argument = @shortened_argument(sheet, refutation)
+  reason: Reason = if refutation.rounds == 0 {
+    :blocking(argument.broken)
+  } else {
+    :what_if(argument)
+  }
+
+  Step { reason, squares: [refutation.lamp], has_lamps: false }
+}
+
+// Leaves out each step that the argument can do without. Fewer steps never break more rules, so a
+// step that's needed once stays needed.
+fn Solver.shortened_argument(self, sheet: Sheet, refutation: Refutation) -> Argument {
+  var argument = @argue(sheet, refutation, _ => true) else panic("this lamp is refuted")
+  for spare in reverse argument.sources() {
+    others = argument.sources().filter(source => source != spare)
+    argument = @argue(sheet, refutation, source => others.has(source)) else continue
+  }
+
+  argument
+}
+
+fn Argument.sources(self) -> List<Spot> {
+  @chain.map(step => match step.reason {
+    :counting(source, _) | :last_light(source) => source
+    :blocking(_) | :what_if(_) => panic("a chain has only easy steps")
+  })
+}
+
+// Follows the lamp, by the rules of the allowed squares alone, until any rule is broken.
+fn Solver.argue(
+  self,
+  sheet: Sheet,
+  refutation: Refutation,
+  is_allowed: fn(Spot) -> Bool,
+) -> Argument? {
+  var trial = copy sheet, chain = List<Step>()
   @place_lamp(edit trial, refutation.lamp)
-  broken = @first_broken_rule(trial) else panic("this lamp is refuted")
-  Step { reason: :blocking(broken), squares: [refutation.lamp], has_lamps: false }
+  if @first_broken_rule(trial) is some(broken) { return Argument { chain, broken } }
+
+  for _ in 0..refutation.rounds {
+    sources = trial.to_review.filter(source => is_allowed(source) and @offers_step(trial, source))
+    trial.to_review.clear()
+    for source in sources.sorted_by(spot => @priority(spot)) {
+      step = @easy_step(trial, source) else continue  // The round's other steps did its work.
+      @take_step(edit trial, step)
+      chain.push(step)
+      if @first_broken_rule(trial) is some(broken) { return Argument { chain, broken } }
+    }
+  }
+
+  none
 }
 
 fn Solver.first_broken_rule(self, sheet: Sheet) -> BrokenRule? {

@@ -24,6 +24,11 @@ fn describe(step: Step) -> Text {
     :counting(building, number) => "Counting: {number_name(building, number)} {effect}."
     :last_light(dark) => "Last light: {square_name(dark)} {effect}."
     :blocking(broken) => "Blocking: a lamp at {squares} would leave {describe_broken(broken)}."
+    :what_if(argument) => {
+      var text = "What if a lamp stood at {squares}?\n"
+      for link in argument.chain { text.add("    {describe(link)}\n") }
+      text + "    That would leave {describe_broken(argument.broken)}."
+    }
   }
 }
 

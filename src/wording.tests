@@ -85,8 +85,70 @@ test "blocking steps that only lead somewhere together are both kept" {
     """
 }
 
-test "any seed's solution is the model's" (seed: u64) {
-  puzzle = made(7, 6, each(Grade.easy, Grade.medium, Grade.hard), seed)
-  lines = worked_solution(puzzle, seed).lines().map(line => copy line)
-  expect lines[1..] == Model(sketch_of(puzzle.town, Set())).solution()
+test "a what-if shows its whole argument" {
+  expect worked_solution(made(5, 5, :expert, 6), 6) == """
+    Light Every Street no. 6: 5 by 5, expert
+    1. Blocking: a lamp at C2 would leave the 3 at D3 short.
+    2. What if a lamp stood at B1?
+        Counting: the 1 at C1 rules out D1.
+        Last light: E1 needs a lamp at E1.
+        Counting: the 1 at E2 rules out D2, E3.
+        That would leave the 3 at D3 short.
+    3. Counting: the 1 at C1 needs a lamp at D1.
+    4. Counting: the 1 at E2 needs a lamp at E3.
+    5. Counting: the 3 at D3 needs lamps at C3, D4.
+    6. Blocking: a lamp at A2 would leave B1 dark.
+    7. Last light: B2 needs a lamp at B2.
+    8. Counting: the 2 at B3 rules out A3.
+    9. Counting: the 1 at A4 needs a lamp at A5.
+    10. Last light: A1 needs a lamp at A1.
+    Solved.
+
+    """
+}
+
+test "a what-if's marks are forgotten afterwards" {
+  expect worked_solution(made(5, 5, :expert, 133), 133) == """
+    Light Every Street no. 133: 5 by 5, expert
+    1. Counting: the 0 at B1 rules out A1, C1, B2.
+    2. What if a lamp stood at D1?
+        Counting: the 1 at E2 needs a lamp at E3.
+        Counting: the 2 at D5 needs lamps at D4, C5.
+        That would leave the 1 at B4 short.
+    3. Last light: D1 needs a lamp at E1.
+    4. Counting: the 1 at E2 rules out E3.
+    5. What if a lamp stood at A2?
+        Counting: the 1 at D2 needs a lamp at D3.
+        Counting: the 2 at D5 needs lamps at C5, E5.
+        That would leave the 1 at B4 short.
+    6. Last light: A1 needs a lamp at A3.
+    7. Counting: the 1 at D2 needs a lamp at C2.
+    8. Counting: the 1 at B4 needs a lamp at B5.
+    9. Counting: the 2 at D5 needs lamps at D4, E5.
+    Solved.
+
+    """
+}
+
+// Has the model check a puzzle's solution, and returns it.
+fn checked_solution(puzzle: Puzzle) -> Text {
+  text = worked_solution(puzzle, 1)
+  Model(sketch_of(puzzle.town, puzzle.lamps)).check_solution(text, Int(puzzle.grade) + 1)
+  text
+}
+
+test "any seed's solution is the model's" (seed: u64, grade: Grade) {
+  _ = checked_solution(made(7, 6, grade, seed))
+}
+
+test "the model accepts what-ifs that end in each kind of broken rule" {
+  set_time_limit(120s)
+  var endings = Set<Text>()
+  for seed in 0..40 {
+    for line in checked_solution(made(6, 6, :expert, u64(seed))).lines() {
+      if line.starts_with("    That would leave") { endings.add(line.cut_last(' ').1 else "") }
+    }
+  }
+
+  expect endings.keys().sorted() == ["dark.", "many.", "short."]
 }
