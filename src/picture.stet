@@ -4,6 +4,7 @@ import ./grid { Spot }
 import ./puzzle { Puzzle }
 import ./solver { Grade }
 import ./town { Town }
+import ./wording
 
 const art: Html = embed "art.svg"
 
@@ -11,6 +12,7 @@ const art: Html = embed "art.svg"
 const square_size = 48
 const banner_height = 132
 const margin = 32
+const label_margin = 68  // Labels stand beyond the glow of a lamp that's on the board's edge.
 const footer_height = 104
 const min_page_width = 480  // The title and the footer need this much.
 
@@ -24,8 +26,8 @@ const instructions: List<Text> = [
 pub type Page { width: Int, height: Int, content: Html }
 
 // This is given no lamps, so it can't give one away.
-pub fn puzzle_page(town: Town, grade: Grade, seed: u64) -> Page {
-  frame = Frame(town)
+pub fn puzzle_page(town: Town, grade: Grade, seed: u64, has_labels: Bool = false) -> Page {
+  frame = Frame(town, has_labels)
   frame.page("""
     <rect width="{frame.width}" height="{frame.height}" fill="#fff"/>
     {frame.banner(grade, seed)}
@@ -34,12 +36,12 @@ pub fn puzzle_page(town: Town, grade: Grade, seed: u64) -> Page {
     {buildings(town)}
     <rect width="{frame.board_width}" height="{frame.board_height}" fill="none" stroke="#171c40" stroke-width="4"/>
     </g>
-    <g fill="#2b3060">{frame.footer(instructions)}</g>
+    <g fill="#2b3060">{frame.labels()}{frame.footer(instructions)}</g>
     """)
 }
 
-pub fn answer_page(puzzle: Puzzle, seed: u64) -> Page {
-  frame = Frame(puzzle.town)
+pub fn answer_page(puzzle: Puzzle, seed: u64, has_labels: Bool = false) -> Page {
+  frame = Frame(puzzle.town, has_labels)
   lamps = puzzle.lamps.keys()
   summary = "The answer has {lamps.size.with_noun("lamp", "lamps")}."
   frame.page("""
@@ -53,7 +55,7 @@ pub fn answer_page(puzzle: Puzzle, seed: u64) -> Page {
     <rect width="{frame.board_width}" height="{frame.board_height}" fill="none" stroke="#39427f" stroke-width="4"/>
     {lamps.map(lantern)}
     </g>
-    <g fill="#dfe2ff">{frame.footer([summary] + hardest_step(puzzle.grade))}</g>
+    <g fill="#dfe2ff">{frame.labels()}{frame.footer([summary] + hardest_step(puzzle.grade))}</g>
     """)
 }
 
@@ -97,9 +99,10 @@ type Frame {
   board_top: Int,
   board_width: Int,
   board_height: Int,
+  has_labels: Bool,
 }
 
-fn Frame.new(town: Town) -> Frame {
+fn Frame.new(town: Town, has_labels: Bool) -> Frame {
   // The board has a square for each of the town's, and is centered between the banner and the
   // footer.
   claim result.board_width == town.squares.width * square_size
@@ -110,8 +113,9 @@ fn Frame.new(town: Town) -> Frame {
 
   board_width = town.squares.width * square_size
   board_height = town.squares.height * square_size
-  board_top = banner_height + margin
-  width = max(board_width + 2 * margin, min_page_width)
+  board_margin = if has_labels { label_margin } else { margin }
+  board_top = banner_height + board_margin
+  width = max(board_width + 2 * board_margin, min_page_width)
   height = board_top + board_height + footer_height + margin
   Frame {
     width,
@@ -120,6 +124,7 @@ fn Frame.new(town: Town) -> Frame {
     board_top,
     board_width,
     board_height,
+    has_labels,
   }
 }
 
@@ -134,6 +139,28 @@ fn Frame.banner(self, grade: Grade, seed: u64) -> Html {
     <text x="{@width / 2}" y="50" font-size="30" fill="#ffe39a">Light Every Street</text>
     <text x="{@width / 2}" y="75" font-size="14" fill="#dfe2ff">{grade.name}: {grade.step} · no. {seed}</text>
     """
+}
+
+// Each column's letters go above the board, and each row's number to its left.
+fn Frame.labels(self) -> List<Html> {
+  var labels = List<Html>()
+  if not @has_labels { return labels }
+
+  for column in 0..@board_width / square_size {
+    x = @board_left + column * square_size + square_size / 2
+    labels.push(label(x, @board_top - 28, wording.column_name(column)))
+  }
+
+  for row in 0..@board_height / square_size {
+    y = @board_top + row * square_size + square_size / 2 + 6
+    labels.push(label(@board_left - 40, y, wording.row_name(row)))
+  }
+
+  labels
+}
+
+fn label(x: Int, y: Int, name: Str) -> Html {
+  "<text x=\"{x}\" y=\"{y}\" font-family=\"Verdana, 'DejaVu Sans', sans-serif\" font-size=\"17\">{name}</text>\n"
 }
 
 fn Frame.footer(self, lines: [Text]) -> List<Html> {

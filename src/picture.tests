@@ -78,16 +78,21 @@ fn each_puzzle() -> Puzzle {
 
 const longest_seed = u64.max_value()
 
-fn puzzle_drawing(puzzle: Puzzle) -> Drawing {
-  Drawing(document([puzzle_page(puzzle.town, puzzle.grade, longest_seed)]))
+fn puzzle_drawing(puzzle: Puzzle, has_labels: Bool = false) -> Drawing {
+  Drawing(document([puzzle_page(puzzle.town, puzzle.grade, longest_seed, has_labels)]))
 }
 
-fn answer_drawing(puzzle: Puzzle) -> Drawing {
-  Drawing(document([answer_page(puzzle, longest_seed)]))
+fn answer_drawing(puzzle: Puzzle, has_labels: Bool = false) -> Drawing {
+  Drawing(document([answer_page(puzzle, longest_seed, has_labels)]))
 }
 
 fn each_drawing(puzzle: Puzzle) -> Drawing {
-  if each(false, true) { answer_drawing(puzzle) } else { puzzle_drawing(puzzle) }
+  has_labels = each(false, true)
+  if each(false, true) {
+    answer_drawing(puzzle, has_labels)
+  } else {
+    puzzle_drawing(puzzle, has_labels)
+  }
 }
 
 fn board_of(drawing: Drawing) -> Board {
@@ -97,8 +102,10 @@ fn board_of(drawing: Drawing) -> Board {
 
 test "a viewer sees the town on both pages, and its lamps on the answer's alone" {
   puzzle = each_puzzle()
-  expect board_of(puzzle_drawing(puzzle)).sketch() == sketch_of(puzzle.town, Set())
-  expect board_of(answer_drawing(puzzle)).sketch() == sketch_of(puzzle.town, puzzle.lamps)
+  has_labels = each(false, true)
+  expect board_of(puzzle_drawing(puzzle, has_labels)).sketch() == sketch_of(puzzle.town, Set())
+  expect board_of(answer_drawing(puzzle, has_labels)).sketch()
+    == sketch_of(puzzle.town, puzzle.lamps)
 }
 
 test "the frame fits the town exactly, and lines divide it into squares" {
@@ -154,7 +161,7 @@ test "on the answer's page, beams cover every street and touch no building" {
 
 test "on the puzzle's page, every street is blank" {
   puzzle = each_puzzle()
-  board = board_of(puzzle_drawing(puzzle))
+  board = board_of(puzzle_drawing(puzzle, each(false, true)))
   marks = board.shapes.filter(shape => not shape.bounds.encloses(board.frame))
   for street in puzzle.town.streets() {
     expect not marks.any(mark => mark.bounds.overlaps(board.square(street)))
@@ -262,4 +269,43 @@ test "each page names its own grade and seed, and gives the rules or explains it
     ].join(" ")
   expect captions_of(answer_drawing(puzzle))
     == "{heading} The answer has {puzzle.lamps.size} lamps. The hardest step is “{step}”: {reasoning}"
+}
+
+// Allows for wide letters and for a tail, which a drawing's own estimate doesn't.
+fn room_for(label: Shape) -> Bounds {
+  spare = label.bounds.width() / 4
+  Bounds {
+    ..label.bounds,
+    left: label.bounds.left - spare,
+    right: label.bounds.right + spare,
+    bottom: label.bounds.bottom + 4,
+  }
+}
+
+test "each column and row has its label, which is large and touches nothing else" {
+  (width, height) = each((3, 3), (7, 4), (8, 4), (100, 3), (3, 100))
+  puzzle = maker.make(Request { width, height, symmetry: :half_turn, grade: :easy, seed: 1 })
+    else panic("there are such puzzles")
+  page = if each(false, true) { answer_drawing(puzzle, true) } else { puzzle_drawing(puzzle, true) }
+  frame = board_of(page).frame
+  labels = page.shapes.filter(
+    shape => shape.kind is :text and shape.text.size <= 3 and not frame.overlaps(shape.bounds)
+  )
+  expect labels.size == width + height
+
+  for x, label in labels[..width] {
+    expect label.text == wording.column_name(x) and label.bounds.bottom < frame.top
+    expect (label.bounds.left + label.bounds.right) / 2 == frame.left + 48 * x + 24
+  }
+
+  for y, label in labels[width..] {
+    expect label.text == "{y + 1}" and label.bounds.right < frame.left
+    expect (label.bounds.top + label.bounds.bottom) / 2 == frame.top + 48 * y + 24
+  }
+
+  for label in labels {
+    room = room_for(label)
+    expect label.bounds.height() >= 12 and page.bounds.encloses(room)
+    expect page.shapes.filter(shape => shape.bounds.overlaps(room)) == [page.shapes[0], label]
+  }
 }
