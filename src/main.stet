@@ -1,20 +1,33 @@
-// The command: reads the options, makes a puzzle, and prints or saves its pictures.
+// The command: reads the options, makes a puzzle, and prints or saves its pictures and its steps.
 import cli
 import io
 import system
 import ./maker { Request }
-import ./output { Output, SameFile }
-import ./picture { Page }
+import ./output { Output, SameFile, Unwritable }
+import ./picture
 import ./puzzle { Puzzle }
 import ./solver { Grade }
 import ./symmetry { Symmetry }
+import ./wording
 
 // A narrower town has no room for a building with a street on each side, and no page has room for a
 // wider one.
 type TownSide = Int where 3 <= it <= 100
 
 // Makes a lamp-placing puzzle. Prints an SVG picture of it beside its answer, unless you name a
-// file for either.
+// file for either, or for the steps.
+//
+// The steps are a worked solution. With `--width 5 --grade hard --seed 1 --steps steps.txt`, it's:
+//
+// Light Every Street no. 1: 5 by 5, hard
+// 1. Blocking: a lamp at B4 would leave the 1 at A5 short.
+// 2. Counting: the 3 at C4 needs lamps at C3, D4, C5.
+// 3. Counting: the 3 at C2 needs lamps at C1, B2.
+// 4. Counting: the 1 at A5 needs a lamp at A4.
+// 5. Last light: E2 needs a lamp at E2.
+// Solved.
+//
+// The options are:
 data Options {
   width: TownSide = 10,             // how many columns the town has
   height: TownSide?,                // how many rows it has, if not as many
@@ -23,26 +36,37 @@ data Options {
   seed: u64?,                       // the number of a puzzle to make again, or else a random one
   puzzle: cli.File?,                // save the puzzle's picture here
   answer: cli.File?,                // save the answer's picture here
+  steps: cli.File?,                 // save the steps here, and label the pictures' columns and rows
 } where symmetry.fits(width, height else width), "--symmetry quarter-turn needs a square town"
 
 Options is cli.Cli { grade as "--grade", symmetry as "--symmetry" }
 
-fn write_pictures(options: Options, made: Puzzle, seed: u64) {
-  puzzle_page = picture.puzzle_page(made.town, made.grade, seed)
-  answer_page = picture.answer_page(made, seed)
-  if options.puzzle is none and options.answer is none {
-    io.save_or_print(none, add => add(picture.document([puzzle_page, answer_page])))
-    return
+fn write_outputs(options: Options, made: Puzzle, seed: u64) {
+  has_labels = options.steps is not none
+  puzzle_page = picture.puzzle_page(made.town, made.grade, seed, has_labels)
+  answer_page = picture.answer_page(made, seed, has_labels)
+  var outputs = List<Output>()
+  if options.puzzle is some(file) {
+    outputs.push(output_for(:puzzle, file, picture.document([puzzle_page])))
   }
 
-  var outputs = List<Output>()
-  if options.puzzle is some(file) { outputs.push(output_for(file, puzzle_page)) }
-  if options.answer is some(file) { outputs.push(output_for(file, answer_page)) }
-  output.write_together(outputs)
+  if options.answer is some(file) {
+    outputs.push(output_for(:answer, file, picture.document([answer_page])))
+  }
+
+  if options.steps is some(file) {
+    outputs.push(output_for(:steps, file, wording.worked_solution(made, seed)))
+  }
+
+  if outputs.is_empty() {
+    io.save_or_print(none, add => add(picture.document([puzzle_page, answer_page])))
+  } else {
+    output.write_together(outputs)
+  }
 }
 
-fn output_for(file: cli.File, page: Page) -> Output {
-  Output { path: file.path(), contents: picture.document([page]) }
+fn output_for(part: output.Part, file: cli.File, take contents: Text) -> Output {
+  Output { part, path: file.path(), contents }
 }
 
 // For a number that's too long to read, cli only says that it's out of range.
@@ -75,9 +99,11 @@ fn main() -> u8 {
   made = maker.make(request)
     else return report(1, "found no {kind} in {maker.max_towns} towns, so try a larger size")
 
-  write_pictures(options, made, request.seed) catch e {
+  write_outputs(options, made, request.seed) catch e {
     return match e {
-      SameFile(_) => report(2, "--puzzle and --answer are one file, so nothing was saved")
+      SameFile(same) =>
+        report(2, "--{same.first.name} and --{same.second.name} are one file, so nothing was saved")
+      Unwritable(failed) => report(3, "couldn't write the {failed.part.noun}: {failed.error}")
       io.Error(error) => report(3, "couldn't write the picture: {error}")
     }
   }

@@ -10,11 +10,11 @@ import ./model { Model }
 
 fn with_tool(scene: fn()) { scenarios.run(main, autostart: false, scene) }
 
-fn pages_for(request: Request) -> [Page; 2] {
+fn pages_for(request: Request, has_labels: Bool = false) -> [picture.Page; 2] {
   made = maker.make(request) else panic("there are such puzzles")
   [
-    picture.puzzle_page(made.town, made.grade, request.seed),
-    picture.answer_page(made, request.seed),
+    picture.puzzle_page(made.town, made.grade, request.seed, has_labels),
+    picture.answer_page(made, request.seed, has_labels),
   ]
 }
 
@@ -85,17 +85,64 @@ test "it saves each picture that's named, and prints neither" with scenarios {
   })
 }
 
+test "with the steps alone, it prints no picture, and reports as it does without them"
+    with scenarios {
+  with_tool(() => {
+    report = run_command("--width 5 --seed 3").stderr
+    steps = small_outputs(true)[2]
+    expect run_command("--width 5 --seed 3 --steps s") == CommandResult { stderr: report }
+    expect read_file("s") == steps
+    expect run_command("--width 5 --seed 3 --steps /dev/stdout")
+      == CommandResult { stdout: steps, stderr: report }
+  })
+}
+
+fn board_in(file: Str) -> Text {
+  [board] = boards_in(Drawing(read_file(file) else "")) else panic("a page has one board")
+  board.sketch()
+}
+
+test "the steps solve the pictures' puzzle, which is the same as without them" with scenarios {
+  grade = each(Grade.all)
+  command = "--width 6 --height 4 --grade {grade.name} --seed 2"
+  with_tool(() => {
+    expect run_command("{command} --puzzle p --answer a")
+      == run_command("{command} --puzzle p2 --answer a2 --steps s")
+    expect board_in("p2") == board_in("p") and board_in("a2") == board_in("a")
+
+    steps = read_file("s") else panic("the steps were saved")
+    expect steps.starts_with("Light Every Street no. 2: 6 by 4, {grade.name}\n")
+    Model(board_in("a2")).check_solution(steps, Int(grade) + 1)
+  })
+}
+
 fn all_files() -> Map<Text, List<u8>> { main_host().edit_disk(disk => disk.files) }
 
-// Checks that a run either saves every picture that's named, or fails and changes no file at all.
-fn save_all_or_none(puzzle: Str?, answer: Str?, may_leave_draft: Bool = false) -> CommandResult {
+// Returns the small puzzle's picture, its answer's and its steps.
+fn small_outputs(has_labels: Bool) -> [Text; 3] {
+  [puzzle_page, answer_page] = pages_for(small, has_labels)
+  made = maker.make(small) else panic("there are such puzzles")
+  [
+    picture.document([puzzle_page]),
+    picture.document([answer_page]),
+    wording.worked_solution(made, small.seed),
+  ]
+}
+
+// Checks that a run either saves every output that's named, or fails and changes no file at all.
+fn save_all_or_none(
+  puzzle: Str?,
+  answer: Str?,
+  steps: Str? = none,
+  may_leave_draft: Bool = false,
+) -> CommandResult {
   before = all_files()
   var command = "--width 5 --seed 3", saved = copy before
-  [puzzle_page, answer_page] = pages_for(small)
-  for (option, name, page) in [("puzzle", puzzle, puzzle_page), ("answer", answer, answer_page)] {
+  contents = small_outputs(steps is not none)
+  for at, (option, name) in [("puzzle", puzzle), ("answer", answer), ("steps", steps)] {
     file = name else continue
     command.add(" --{option} {file}")
-    saved[file] = picture.document([page]).into_bytes()
+    saved[file] = copy contents[at].bytes
   }
 
   result = run_command(command)
@@ -150,6 +197,47 @@ test "whichever call to the disk fails, even a read, it saves every picture or n
   })
 }
 
+// Tries the steps alone, with one picture, and with both in each mix of old files and new ones.
+fn each_choice_with_steps() -> (Text?, Text?, Text) {
+  for name in ["old_p", "old_a", "old_s"] { write_file(name, name) }
+  (puzzle, answer) = each<(Text?, Text?)>(
+    (none, none),
+    (none, "a"),
+    ("old_p", "old_a"),
+    ("old_p", "a"),
+    ("p", "old_a"),
+    ("p", "a"),
+  )
+  (puzzle, answer, each("old_s", "s"))
+}
+
+test "with the steps too, whichever change fails, it saves every output or none" with scenarios {
+  set_time_limit(120s)
+  with_tool(() => {
+    (puzzle, answer, steps) = each_choice_with_steps()
+    changes_that_work = each(0..=70)
+    main_host().edit_disk(disk => { disk.failing_changes = [changes_that_work] })
+    expect save_all_or_none(puzzle, answer, steps).exit_code is 0 | 3
+    if changes_that_work == 70 {
+      expect main_host().edit_disk(disk => disk.failing_changes.size) == 1
+    }
+  })
+}
+
+test "with the steps too, whichever call fails, it saves every output or none" with scenarios {
+  set_time_limit(120s)
+  with_tool(() => {
+    write_file("old_a", "old answer")
+    calls_that_work = each(0..=300)
+    main_host().edit_disk(disk => { disk.failing_calls = [calls_that_work] })
+    result = save_all_or_none("p", each("a", "old_a"), "s", may_leave_draft: true)
+    expect result.exit_code is 0 | 3
+    if calls_that_work == 300 {
+      expect main_host().edit_disk(disk => disk.failing_calls.size) == 1
+    }
+  })
+}
+
 test "if the disk hasn't room for both pictures, it saves neither" with scenarios {
   [puzzle_page, answer_page] = pages_for(small)
   puzzle_size = picture.document([puzzle_page]).size
@@ -190,6 +278,45 @@ test "one file for both pictures is refused, and nothing is saved" with scenario
     expect save_all_or_none("p.svg", each("p.svg", "./p.svg", "P.SVG")) == CommandResult {
       exit_code: 2,
       stderr: "light-every-street: --puzzle and --answer are one file, so nothing was saved\n",
+    }
+  })
+}
+
+test "any two outputs in one file are named, and nothing is saved or sent" with scenarios {
+  with_tool(() => {
+    main_host().edit_disk(disk => { disk.ignores_case = true })
+    write_file("old", "old")
+    if each(false, true) { write_file("p.svg", "old puzzle\n") }
+    same = each("./p.svg", "P.SVG")
+    other = each("old", "new", "/dev/stdout")
+    (result, options) = match each(0..5) {
+      0 => (save_all_or_none("p.svg", same, other), "--puzzle and --answer")
+      1 => (save_all_or_none("p.svg", other, same), "--puzzle and --steps")
+      2 => (save_all_or_none(other, "p.svg", same), "--answer and --steps")
+      3 => (save_all_or_none(none, "p.svg", same), "--answer and --steps")
+      else => (save_all_or_none("p.svg", same, same), "--puzzle and --answer")
+    }
+
+    expect result == CommandResult {
+      exit_code: 2,
+      stderr: "light-every-street: {options} are one file, so nothing was saved\n",
+    }
+  })
+}
+
+test "if any of the three can't be written, it says which, and nothing is saved or sent"
+    with scenarios {
+  with_tool(() => {
+    write_file("a.svg", "old answer\n")
+    (result, noun) = if each(false, true) {
+      (save_all_or_none("/dev/stdout", "a.svg", "missing/s.txt"), "steps")
+    } else {
+      (save_all_or_none("missing/s.txt", "a.svg", "/dev/stdout"), "picture")
+    }
+
+    expect result == CommandResult {
+      exit_code: 3,
+      stderr: "light-every-street: couldn't write the {noun}: \"missing/s.txt\": no such file or folder\n",
     }
   })
 }
@@ -284,6 +411,16 @@ test "the longest and the tallest towns are saved" with scenarios {
 
 test "the help gives each side's range" with scenarios {
   with_tool(() => { expect run_command("--help").stdout.count("(3 to 100)") == 2 })
+}
+
+test "the help's example of the steps is a real one" with scenarios {
+  with_tool(() => {
+    help = run_command("--help").stdout
+    command = "--width 5 --grade hard --seed 1 --steps steps.txt"
+    expect help.contains(command) and run_command(command).exit_code == 0
+    steps = read_file("steps.txt") else panic("the steps were saved")
+    expect help.contains(steps)
+  })
 }
 
 test "it says when it finds no puzzle, or can't save one" with scenarios {

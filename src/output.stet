@@ -1,11 +1,18 @@
-// Writes one picture or a pair, so that a failure leaves their files as they were.
+// Writes up to three outputs, so that a failure leaves their files as they were.
 import file_changes
 import file_details
 import io
 
-pub data Output { path: Path, contents: Text }
+pub table Part | noun: Str {
+  puzzle       | "picture"
+  answer       | "picture"
+  steps        | "steps"
+}
 
-pub type SameFile {}
+pub data Output { part: Part, path: Path, contents: Text }
+
+pub data SameFile { first: Part, second: Part }
+pub data Unwritable { part: Part, error: io.Error }
 
 // Abandons a write that was begun only to see whether it works.
 type Rehearsed {}
@@ -13,32 +20,69 @@ type Rehearsed {}
 // What's sent to a stream can't be taken back. So every output is tried before anything is sent,
 // and no file is replaced until everything has been.
 pub fn write_together(outputs: [Output]) {
-  require outputs.size <= 2
+  require outputs.size <= 3
 
-  was_one_file = share_a_file(outputs)
+  shared = shared_file(outputs)
   var streams = List<Output>(), files = List<Output>()
   for output in outputs {
-    check_opens(output.path)
-    if rehearse_save(output) { files.push(output) } else { streams.push(output) }
+    output.attempt(() => {
+      check_opens(output.path)
+      if rehearse_save(output) { files.push(output) } else { streams.push(output) }
+    })
 
-    // This comes after the first output's trial, so that a folder named twice is called a folder.
-    if was_one_file { fail SameFile {} }
+    // This comes after the first name's trial, so that a folder named twice is called a folder.
+    if shared is some(same) and same.first == output.part { fail same }
   }
 
-  for stream in streams { send(stream) }
+  // `replace_files` finds a new file that's named twice, but by then a third output could be gone.
+  if outputs.size == 3 { compare_new_files(files) }
+
+  for stream in streams { stream.attempt(() => send(stream)) }
 
   // A rename can be refused even now, as it is for a file that's mounted by itself.
-  originals = files.map(file => contents_of(file.path))
+  originals = files.map(file => file.attempt(() => contents_of(file.path)))
   replace_files(files) catch e {
-    for at, file in files { restore(file.path, originals[at]) }
+    for at, file in files { file.attempt(() => restore(file.path, originals[at])) }
     fail e
   }
 }
 
-fn share_a_file(outputs: [Output]) -> Bool {
-  outputs.size == 2
-    and outputs.filter_map(output => io.stat(output.path)) is [first, second]
-    and first.is_same_file(second)
+// An io.Error's path is only for show, so this records which output it was about.
+fn Output.attempt<T, E>(self, action: fn() -> T fails E | io.Error) -> T {
+  action() catch io.Error(error) { fail Unwritable { part: @part, error } }
+}
+
+fn Output.stat(self) -> io.Stat? { @attempt(() => io.stat(@path)) }
+
+// Returns the first two outputs that are one file, of those that exist.
+fn shared_file(outputs: [Output]) -> SameFile? {
+  for at, first in outputs {
+    for second in outputs[at + 1..] {
+      if (first.stat(), second.stat()) is (some(a), some(b)) and a.is_same_file(b) {
+        return SameFile { first: first.part, second: second.part }
+      }
+    }
+  }
+
+  none
+}
+
+// Makes each new file that has another after it, to see whether they're one, and removes it again.
+fn compare_new_files(files: [Output]) {
+  new_files = files.filter(file => file.stat() is none)
+  for at in 0..new_files.size - 1 {
+    file = new_files[at]
+    file.attempt(() => {
+      {
+        save_after(file, () => {})
+        if shared_file(new_files) is some(same) { fail same }
+        restore(file.path, :missing)
+      } catch e {
+        restore(file.path, :missing)
+        fail e
+      }
+    })
+  }
 }
 
 // Fails as a write to this path would. A pipe isn't tried, since closing it would end its reader's
@@ -82,14 +126,14 @@ fn send(stream: Output) {
 }
 
 // Every draft is on the disk before the first of them replaces its file.
-fn replace_files(files: [Output]) fails io.Error | SameFile {
+fn replace_files(files: [Output]) fails Unwritable | SameFile {
   [file, ..] = files else return
-  save_after(file, () => {
+  file.attempt(() => save_after(file, () => {
     replace_files(files[1..])
 
     // A new file's names can't be compared until it exists.
-    if share_a_file(files) { fail SameFile {} }
-  })
+    if shared_file(files) is some(same) { fail same }
+  }))
 }
 
 type Contents = missing | unreadable | bytes(List<u8>)
