@@ -35,7 +35,8 @@ None.
 - The blocking and what-if steps are then dropped, last first, wherever the rest still hold and finish
   the puzzle. Only that shorter solution is printed, with counting and last lights taken afresh.
 - A what-if's chain has no step that could be left out within its three rounds. It needn't be the
-  shortest chain there is. Its steps are printed round by round.
+  shortest chain there is. Its steps are printed round by round. Very rarely, about once in 10,000
+  what-ifs, a reader could skip a line and still break the rule, but only by taking a fourth round.
 - On the largest town, asking for the steps at most doubles the run's time.
 - With `--steps`, both pictures label their columns and rows, clear of everything else.
 - An output replaces any file of that name. If any two of `--puzzle`, `--answer` and `--steps` are one

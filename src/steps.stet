@@ -120,7 +120,7 @@ fn Solver.is_finished_by(self, take sheet: Sheet, refutations: [Refutation]) -> 
 }
 
 fn Solver.hard_step(self, sheet: Sheet, refutation: Refutation) -> Step {
-  argument = @shortened_argument(sheet, refutation)
+  argument = @reordered(sheet, refutation, @shortened_argument(sheet, refutation))
   reason: Reason = if refutation.rounds == 0 {
     :blocking(argument.broken)
   } else {
@@ -133,13 +133,49 @@ fn Solver.hard_step(self, sheet: Sheet, refutation: Refutation) -> Step {
 // Leaves out each step that the argument can do without. Fewer steps never break more rules, so a
 // step that's needed once stays needed.
 fn Solver.shortened_argument(self, sheet: Sheet, refutation: Refutation) -> Argument {
-  var argument = @argue(sheet, refutation, _ => true) else panic("this lamp is refuted")
+  var argument = @argue(sheet, refutation, offered => offered.sorted_by(spot => @priority(spot)))
+    else panic("this lamp is refuted")
   for spare in reverse argument.sources() {
     others = argument.sources().filter(source => source != spare)
-    argument = @argue(sheet, refutation, source => others.has(source)) else continue
+    argument = @argue_from(sheet, refutation, others) else continue
   }
 
   argument
+}
+
+// A step may be there only to save a round, and a reader could then skip it. This moves the step
+// that relies on it to the front of its round, where nothing else has prepared it.
+fn Solver.reordered(
+  self,
+  sheet: Sheet,
+  refutation: Refutation,
+  take argument: Argument,
+) -> Argument {
+  for first in argument.sources() {
+    sources = [first] + argument.sources().filter(source => source != first)
+    moved = @argue_from(sheet, refutation, sources) else panic("a round's order doesn't matter")
+    if @count_skippable(sheet, refutation.lamp, moved)
+        < @count_skippable(sheet, refutation.lamp, argument) {
+      argument = moved
+    }
+  }
+
+  argument
+}
+
+// Counts the steps without which the others, taken in their order, still break a rule.
+fn Solver.count_skippable(self, sheet: Sheet, lamp: Spot, argument: Argument) -> Int {
+  sources = argument.sources()
+  sources.count(skipped => {
+    var trial = copy sheet
+    @place_lamp(edit trial, lamp)
+    for source in sources.filter(source => source != skipped) {
+      if @easy_step(trial, source) is some(step) { @take_step(edit trial, step) }
+      if @first_broken_rule(trial) is not none { return true }
+    }
+
+    false
+  })
 }
 
 fn Argument.sources(self) -> List<Spot> {
@@ -149,21 +185,27 @@ fn Argument.sources(self) -> List<Spot> {
   })
 }
 
-// Follows the lamp, by the rules of the allowed squares alone, until any rule is broken.
+// Uses the rules of these squares alone, and within a round takes them in this order.
+fn Solver.argue_from(self, sheet: Sheet, refutation: Refutation, sources: [Spot]) -> Argument? {
+  @argue(sheet, refutation, offered => sources.filter(source => offered.has(source)))
+}
+
+// Follows the lamp until any rule is broken. In each round, `choose` is given the squares that
+// offer a step, and returns those whose step is to be taken.
 fn Solver.argue(
   self,
   sheet: Sheet,
   refutation: Refutation,
-  is_allowed: fn(Spot) -> Bool,
+  choose: fn([Spot]) -> List<Spot>,
 ) -> Argument? {
   var trial = copy sheet, chain = List<Step>()
   @place_lamp(edit trial, refutation.lamp)
   if @first_broken_rule(trial) is some(broken) { return Argument { chain, broken } }
 
   for _ in 0..refutation.rounds {
-    sources = trial.to_review.filter(source => is_allowed(source) and @offers_step(trial, source))
+    offered = trial.to_review.filter(source => @offers_step(trial, source))
     trial.to_review.clear()
-    for source in sources.sorted_by(spot => @priority(spot)) {
+    for source in choose(offered) {
       step = @easy_step(trial, source) else continue  // The round's other steps did its work.
       @take_step(edit trial, step)
       chain.push(step)

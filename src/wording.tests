@@ -130,6 +130,19 @@ test "a what-if's marks are forgotten afterwards" {
     """
 }
 
+// With C3's step before C5's, a reader could skip the lamp at A4, and finish a round later.
+test "a step that's there to save a round comes where it's needed" {
+  expect checked_solution(made(5, 5, :expert, 251)).contains("""
+    4. What if a lamp stood at A1?
+        Counting: the 1 at A2 rules out B2, A3.
+        Last light: B3 needs a lamp at B3.
+        Last light: A5 needs a lamp at A4.
+        Counting: the 1 at C5 needs a lamp at D5.
+        Counting: the 1 at C3 rules out C2.
+        That would leave C2 dark.
+    """)
+}
+
 // Has the model check a puzzle's solution, and returns it.
 fn checked_solution(puzzle: Puzzle) -> Text {
   text = worked_solution(puzzle, 1)
