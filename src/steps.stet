@@ -15,16 +15,61 @@ pub data Argument { chain: List<Step>, broken: BrokenRule }
 
 pub type BrokenRule = dark(Spot) | short(Spot, Number) | too_many(Spot, Number)
 
-pub fn explain(puzzle: Puzzle) -> List<Step> {
-  Solver(puzzle.town, puzzle.grade).worked_steps() catch Contradiction(_) {
-    panic("a puzzle has an answer")
+spec fn Step.agrees_with(self, lamps: Set<Spot>) -> Bool {
+  every square in @squares { lamps.has(square) == @has_lamps }
+}
+
+fn Step.grade(self) -> Grade {
+  match @reason {
+    :counting(_, _) => :easy
+    :last_light(_) => :medium
+    :blocking(_) => :hard
+    :what_if(_) => :expert
   }
 }
 
+pub fn explain(puzzle: Puzzle) -> List<Step> {
+  // The steps place the answer's lamps and no others, and rule none of them out.
+  claim every step in result { step.agrees_with(puzzle.lamps) }
+  claim every lamp in puzzle.lamps {
+    any step in result { step.has_lamps and step.squares.has(lamp) }
+  }
+
+  // The hardest kind of step is the puzzle's grade.
+  claim every step in result { Int(step.grade()) <= Int(puzzle.grade) }
+  claim any step in result { step.grade() == puzzle.grade }
+
+  steps = Solver(puzzle.town, puzzle.grade).worked_steps() catch Contradiction(_) {
+    panic("a puzzle has an answer")
+  }
+
+  is_complete =
+    puzzle.lamps.all(lamp => steps.any(step => step.has_lamps and step.squares.has(lamp)))
+  is_graded = steps.all(step => Int(step.grade()) <= Int(puzzle.grade))
+    and steps.any(step => step.grade() == puzzle.grade)
+  if not is_complete or not is_graded {
+    panic("the grade's steps, and no easier ones, finish a puzzle")
+  }
+
+  steps
+}
+
 fn Solver.worked_steps(self) -> List<Step> {
+  // No step is a guess, even in a town that has several answers.
+  claim every lamps: Set<Spot> {
+    if succeeds and is_answer(@town, lamps) {
+      every step in result { step.agrees_with(lamps) }
+    }
+  }
+
   var sheet = Sheet(@town), steps = List<Step>()
   @take_easy_steps(edit sheet, edit steps)
   for refutation in @needed_refutations() {
+    invariant @fits(sheet)
+    invariant every lamps: Set<Spot> {
+      if is_answer(@town, lamps) { @is_true_of(sheet, steps, lamps) }
+    }
+
     step = @hard_step(sheet, refutation)
     @take_step(edit sheet, step)
     steps.push(step)
@@ -34,10 +79,20 @@ fn Solver.worked_steps(self) -> List<Step> {
   steps
 }
 
+spec fn Solver.is_true_of(self, sheet: Sheet, steps: [Step], lamps: Set<Spot>) -> Bool {
+  @is_possible(sheet.marks, lamps) and every step in steps { step.agrees_with(lamps) }
+}
+
 // Does what `settle` does, but one step at a time: counting first, and then in reading order.
 fn Solver.take_easy_steps(self, edit sheet: Sheet, edit steps: List<Step>) {
+  proved require @fits(sheet)
+  claim if succeeds { @fits(sheet) }
+  claim every lamps: Set<Spot> {
+    if succeeds and @is_true_of(old sheet, old steps, lamps) { @is_true_of(sheet, steps, lamps) }
+  }
+
   loop {
-    sheet.to_review = sheet.to_review.filter(source => @offers_step(sheet, source))
+    sheet.to_review = @offering_steps(sheet)
     source = sheet.to_review.min_by(spot => @priority(spot)) else return
     step = @easy_step(sheet, source) else panic("this square offers a step")
     @take_step(edit sheet, step)
@@ -50,12 +105,28 @@ fn Solver.priority(self, source: Spot) -> (Bool, Int, Int) {
   (@town.is_street(source), source.y, source.x)
 }
 
-fn Solver.offers_step(self, sheet: Sheet, source: Spot) -> Bool {
-  @forced_by(sheet, source) is not none and sheet.count(@places.at(source), :open) > 0
+// Lists the squares under review whose rule would decide an open square.
+fn Solver.offering_steps(self, sheet: Sheet) -> List<Spot> {
+  proved require @fits(sheet)
+  claim if succeeds {
+    every source in result { @places.contains(source) }
+  }
+
+  sheet.to_review.filter(source => {
+    @forced_by(sheet, source) is not none and sheet.count(@places.at(source), :open) > 0
+  })
 }
 
 // Returns the step that this square's rule offers, if that would decide an open square.
 fn Solver.easy_step(self, sheet: Sheet, source: Spot) -> Step? {
+  proved require @fits(sheet)
+  require @places.contains(source)
+  claim every lamps: Set<Spot> {
+    if succeeds and result is some(step) and @is_possible(sheet.marks, lamps) {
+      step.agrees_with(lamps)
+    }
+  }
+
   has_lamps = try @forced_by(sheet, source)
   open = @places.at(source).filter(place => sheet.marks.at(place) is :open)
   if open.is_empty() { return none }
@@ -70,6 +141,15 @@ fn Solver.easy_step(self, sheet: Sheet, source: Spot) -> Step? {
 }
 
 fn Solver.take_step(self, edit sheet: Sheet, step: Step) {
+  proved require @fits(sheet)
+  require every square in step.squares { @places.contains(square) }
+  claim @fits(sheet)
+  claim every lamps: Set<Spot> {
+    if @is_possible((old sheet).marks, lamps) and step.agrees_with(lamps) {
+      @is_possible(sheet.marks, lamps)
+    }
+  }
+
   for square in step.squares {
     if step.has_lamps { @place_lamp(edit sheet, square) } else { @cross_out(edit sheet, square) }
   }
@@ -81,6 +161,10 @@ type Refutation { lamp: Spot, rounds: Size }
 // Takes the first hard step wherever the easy ones run out, and then drops each of those, last
 // first, that the rest can do without.
 fn Solver.needed_refutations(self) -> List<Refutation> {
+  claim if succeeds {
+    every refutation in result { @places.contains(refutation.lamp) }
+  }
+
   var sheet = Sheet(@town), taken = List<(Sheet, Refutation)>()
   @settle(edit sheet)
   while @first_refutation(sheet) is some(refutation) {
@@ -98,6 +182,9 @@ fn Solver.needed_refutations(self) -> List<Refutation> {
 }
 
 fn Solver.first_refutation(self, sheet: Sheet) -> Refutation? {
+  proved require @fits(sheet)
+  claim if result is some(refutation) { @places.contains(refutation.lamp) }
+
   open = sheet.marked(:open)
   for rounds in [0, what_if_rounds] {
     lamp = open.first_where(spot => @is_lamp_refuted(sheet, spot, rounds)) else continue
@@ -110,6 +197,8 @@ fn Solver.first_refutation(self, sheet: Sheet) -> Refutation? {
 // Leaving steps out only leaves fewer marks. So each of the others still finds its square open, and
 // can't have become a step of an easier kind.
 fn Solver.is_finished_by(self, take sheet: Sheet, refutations: [Refutation]) -> Bool {
+  proved require @fits(sheet), every refutation in refutations { @places.contains(refutation.lamp) }
+
   for refutation in refutations {
     if not @is_lamp_refuted(sheet, refutation.lamp, refutation.rounds) { return false }
     @cross_out(edit sheet, refutation.lamp)
@@ -119,7 +208,18 @@ fn Solver.is_finished_by(self, take sheet: Sheet, refutations: [Refutation]) -> 
   sheet.marked(:open).is_empty()
 }
 
+spec fn Solver.is_ruled_out(self, sheet: Sheet, lamp: Spot) -> Bool {
+  every lamps: Set<Spot> {
+    if @is_possible(sheet.marks, lamps) { not lamps.has(lamp) }
+  }
+}
+
 fn Solver.hard_step(self, sheet: Sheet, refutation: Refutation) -> Step {
+  proved require @fits(sheet), @places.contains(refutation.lamp)
+  claim every lamps: Set<Spot> {
+    if succeeds and @is_possible(sheet.marks, lamps) { result.agrees_with(lamps) }
+  }
+
   argument = @reordered(sheet, refutation, @shortened_argument(sheet, refutation))
   reason: Reason = if refutation.rounds == 0 {
     :blocking(argument.broken)
@@ -133,6 +233,9 @@ fn Solver.hard_step(self, sheet: Sheet, refutation: Refutation) -> Step {
 // Leaves out each step that the argument can do without. Fewer steps never break more rules, so a
 // step that's needed once stays needed.
 fn Solver.shortened_argument(self, sheet: Sheet, refutation: Refutation) -> Argument {
+  proved require @fits(sheet), @places.contains(refutation.lamp)
+  claim if succeeds { @is_ruled_out(sheet, refutation.lamp) }
+
   var argument = @argue(sheet, refutation, offered => offered.sorted_by(spot => @priority(spot)))
     else panic("this lamp is refuted")
   for spare in reverse argument.sources() {
@@ -151,6 +254,8 @@ fn Solver.reordered(
   refutation: Refutation,
   take argument: Argument,
 ) -> Argument {
+  proved require @fits(sheet), @places.contains(refutation.lamp)
+
   for first in argument.sources() {
     sources = [first] + argument.sources().filter(source => source != first)
     moved = @argue_from(sheet, refutation, sources) else panic("a round's order doesn't matter")
@@ -165,6 +270,8 @@ fn Solver.reordered(
 
 // Counts the steps without which the others, taken in their order, still break a rule.
 fn Solver.count_skippable(self, sheet: Sheet, lamp: Spot, argument: Argument) -> Int {
+  proved require @fits(sheet), @places.contains(lamp)
+
   sources = argument.sources()
   sources.count(skipped => {
     var trial = copy sheet
@@ -187,6 +294,8 @@ fn Argument.sources(self) -> List<Spot> {
 
 // Uses the rules of these squares alone, and within a round takes them in this order.
 fn Solver.argue_from(self, sheet: Sheet, refutation: Refutation, sources: [Spot]) -> Argument? {
+  proved require @fits(sheet), @places.contains(refutation.lamp)
+
   @argue(sheet, refutation, offered => sources.filter(source => offered.has(source)))
 }
 
@@ -198,14 +307,21 @@ fn Solver.argue(
   refutation: Refutation,
   choose: fn([Spot]) -> List<Spot>,
 ) -> Argument? {
+  proved require @fits(sheet), @places.contains(refutation.lamp)
+  claim if succeeds and result is not none { @is_ruled_out(sheet, refutation.lamp) }
+
   var trial = copy sheet, chain = List<Step>()
   @place_lamp(edit trial, refutation.lamp)
   if @first_broken_rule(trial) is some(broken) { return Argument { chain, broken } }
 
   for _ in 0..refutation.rounds {
-    offered = trial.to_review.filter(source => @offers_step(trial, source))
+    invariant @follows_from(trial, sheet, refutation.lamp)
+
+    offered = @offering_steps(trial)
     trial.to_review.clear()
     for source in choose(offered) {
+      invariant @follows_from(trial, sheet, refutation.lamp)
+
       step = @easy_step(trial, source) else continue  // The round's other steps did its work.
       @take_step(edit trial, step)
       chain.push(step)
@@ -216,15 +332,34 @@ fn Solver.argue(
   none
 }
 
+// The trial's marks are true of every answer that agrees with the sheet and has this lamp.
+spec fn Solver.follows_from(self, trial: Sheet, sheet: Sheet, lamp: Spot) -> Bool {
+  @fits(trial) and every lamps: Set<Spot> {
+    if @is_possible(sheet.marks, lamps) and lamps.has(lamp) { @is_possible(trial.marks, lamps) }
+  }
+}
+
 fn Solver.first_broken_rule(self, sheet: Sheet) -> BrokenRule? {
+  proved require @fits(sheet)
+  claim every lamps: Set<Spot> {
+    if @is_possible(sheet.marks, lamps) { result is none }
+  }
+
   broken = sheet.to_review.filter(spot => @is_broken(sheet, spot))
   spot = try broken.min_by(spot => (spot.y, spot.x))
+  prove broken.has(spot)
+  prove @is_broken(sheet, spot)
   number = @town.number_at(spot) else return :dark(spot)
   has_too_many = sheet.count(@places.at(spot), :lamp) > number
   if has_too_many { :too_many(spot, number) } else { :short(spot, number) }
 }
 
 fn Solver.is_broken(self, sheet: Sheet, spot: Spot) -> Bool {
+  proved require @fits(sheet), @places.contains(spot)
+  claim every lamps: Set<Spot> {
+    if @is_possible(sheet.marks, lamps) { not result }
+  }
+
   _ = @forced_by(sheet, spot) catch Contradiction(_) { return true }
   false
 }
