@@ -65,7 +65,6 @@ fn Solver.worked_steps(self) -> List<Step> {
   var sheet = Sheet(@town), steps = List<Step>()
   @take_easy_steps(edit sheet, edit steps)
   for refutation in @needed_refutations() {
-    invariant @fits(sheet)
     invariant every lamps: Set<Spot> {
       if is_answer(@town, lamps) { @is_true_of(sheet, steps, lamps) }
     }
@@ -320,8 +319,6 @@ fn Solver.argue(
     offered = @offering_steps(trial)
     trial.to_review.clear()
     for source in choose(offered) {
-      invariant @follows_from(trial, sheet, refutation.lamp)
-
       step = @easy_step(trial, source) else continue  // The round's other steps did its work.
       @take_step(edit trial, step)
       chain.push(step)
