@@ -314,8 +314,9 @@ fn Solver.review(self, sheet: Sheet) -> List<Finding> {
 }
 
 // Returns true if this square's rule needs a lamp on all of its open places, false if it allows one
-// on none of them, and none if it leaves a choice.
-fn Solver.forced_by(self, sheet: Sheet, spot: Spot) -> Bool? {
+// on none of them, and none if it leaves a choice. The search is about 8% slower unless it's
+// inline.
+inline fn Solver.forced_by(self, sheet: Sheet, spot: Spot) -> Bool? {
   proved require @fits(sheet), sheet.marks.contains(spot)
   claim never panics
   claim every lamps: Set<Spot> {
