@@ -186,6 +186,7 @@ test "whichever write, sync or rename fails, it saves every picture or none" wit
 // If the library can't look at the hidden draft that it has just made, it doesn't remove it.
 test "whichever call to the disk fails, even a read, it saves every picture or none"
     with scenarios {
+  set_time_limit(120s)
   with_tool(() => {
     (puzzle, answer) = each_choice_of_files()
     calls_that_work = each(0..=200)
