@@ -1,7 +1,11 @@
 # Notes
 
 ## Open questions
-None.
+- Should `--extra-numbers` be allowed to make a puzzle easier than its grade? The ticket puts the
+  largest numbers back first, but one of those often makes the grade's step needless, which breaks
+  rules 3 and 10. For now the grade wins: such a number is passed over, and the next is tried. So
+  `--width 6 --height 5 --grade hard --seed 14 --extra-numbers 2` puts back only the 1 at D2, since the
+  1 at C4 would make it easy. The other choice is to put them all back, and print the lower grade.
 
 ## Rules that must always hold
 1. In the answer, every street square is lit, no lamp lights another and every number is exact.
@@ -18,6 +22,9 @@ None.
    numbered lines place exactly the answer's lamps.
 10. The hardest kind of step in the solution is the puzzle's grade.
 11. Asking for the steps never changes the puzzle, and without them every output is as before.
+12. Every extra number is exact. The buildings, the lamps and the numbers that were already there are
+    those of the same run without `--extra-numbers`.
+13. Without `--extra-numbers`, or with 0, every output is as before.
 
 ## Other rules
 - Only the buildings are symmetric. Numbers and lamps needn't be.
@@ -26,6 +33,9 @@ None.
 - No four buildings form a solid square, and all the streets are connected.
 - Numbers are removed until the grade's steps can spare no more of them, even if the grade's own step
   is needed sooner. If it's still not needed by then, the search starts a new town.
+- Extra numbers are put back after the search, largest first and then in reading order. Each is passed
+  over if, with those already put back, it would lower the grade. One that's passed over doesn't count
+  toward N, and the report doesn't mention it.
 - The search gives up after 1,000 towns. It never settles for an easier grade. It needn't find every
   kind of puzzle that exists, such as the 3 by 3 hard ones.
 - A step decides at least one open square, and lists all those that it rules out or gives a lamp, in
@@ -45,4 +55,5 @@ None.
 - Pipes and devices get the puzzle, the answer and the steps, in that order.
 - An output that's named for a pipe whose reader has gone can't be written, so that exits with 3. With
   no output named, the command then ends quietly, as others do after `| head`.
-- A run that succeeds reports the size, the grade and the seed on standard error.
+- A run that succeeds reports the size, the grade and the seed on standard error. If `--extra-numbers`
+  is 1 or more, it ends with how many were put back, even if that's none.
