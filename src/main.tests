@@ -54,8 +54,7 @@ test "a reader who solves the printed puzzle gets the printed answer" with scena
 
     model = Model(puzzle.sketch())
     expect model.answers() == [Model(answer.sketch()).lamps()]
-    kinds_needed = [1, 2, 3, 4].first_where(kinds => model.undecided(kinds).is_empty())
-    expect kinds_needed == Int(grade) + 1
+    expect model.kinds_needed() == Int(grade) + 1
   })
 }
 

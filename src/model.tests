@@ -120,6 +120,32 @@ pub fn Model.undecided(self, kinds: Int, what_if_rounds: Int = 3) -> List<Int> {
   }
 }
 
+// Counts the kinds of step that it takes to finish the town.
+pub fn Model.kinds_needed(self) -> Int? {
+  [1, 2, 3, 4].first_where(kinds => @undecided(kinds).is_empty())
+}
+
+// Numbers up to `limit` blank buildings, the 4s first and the 0s last, but leaves blank any whose
+// number would change the grade. The sketch has to show the answer's lamps.
+pub fn Model.with_extra_numbers(self, limit: Int) -> Model {
+  kinds = @kinds_needed()
+  var filled = copy self, left = limit
+  for number in reverse 0..5 {
+    for square in @squares() {
+      is_next = @symbols[square] == '#' and @lamps().count(lamp => @touches(lamp, square)) == number
+      if left == 0 or not is_next { continue }
+      filled.symbols[square] = '0' + u8(number)
+      if filled.kinds_needed() == kinds { left -= 1 } else { filled.symbols[square] = '#' }
+    }
+  }
+
+  filled
+}
+
+pub fn Model.sketch(self) -> Text {
+  @symbols.chunks(@width).map(row => row.utf8_lossy()).join(" ")
+}
+
 // The rest of this file checks a worked solution, for a town of up to 26 columns.
 fn Model.name(self, square: Int) -> Text {
   "{"ABCDEFGHIJKLMNOPQRSTUVWXYZ"[square % @width..][..1]}{square / @width + 1}"

@@ -31,3 +31,14 @@ pub fn Puzzle.of(town: Town) -> Puzzle? {
 
   Puzzle { town, lamps: progress.lamps, grade }
 }
+
+// Gives a building its number. Returns none if that would change the puzzle's grade.
+pub fn Puzzle.with_number_at(self, building: Spot) -> Puzzle? {
+  require @town.squares.contains(building), not @town.is_street(building)
+
+  var town = copy @town
+  town.squares.set(building, :numbered(answer.count_beside(@lamps, building)))
+  if solver.grade_of(town) != @grade { return none }
+
+  Puzzle { town, lamps: @lamps, grade: @grade }
+}

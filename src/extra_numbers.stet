@@ -1,0 +1,26 @@
+// Gives some of a finished puzzle's blank buildings their numbers.
+import ./answer
+import ./grid { Spot }
+import ./puzzle { Puzzle }
+
+// A puzzle, and the buildings whose numbers were put back in it.
+pub data Filled { puzzle: Puzzle, buildings: List<Spot> }
+
+// Puts back up to `limit` numbers, the largest first. It passes over any that would let easier
+// steps solve the puzzle.
+pub fn put_back(puzzle: Puzzle, limit: Size) -> Filled {
+  var filled = Filled { puzzle, buildings: [] }
+  for building in blanks_by_number(puzzle) {
+    if filled.buildings.size == limit { break }
+    filled.puzzle = filled.puzzle.with_number_at(building) else continue
+    filled.buildings.push(building)
+  }
+
+  filled
+}
+
+// Lists the blank buildings, by their numbers from the largest down, and then in reading order.
+fn blanks_by_number(puzzle: Puzzle) -> List<Spot> {
+  blanks = puzzle.town.buildings().filter(building => puzzle.town.number_at(building) is none)
+  blanks.sorted_by(blank => (-answer.count_beside(puzzle.lamps, blank), blank.y, blank.x))
+}
