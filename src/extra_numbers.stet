@@ -12,8 +12,7 @@ pub fn put_back(puzzle: Puzzle, limit: Size) -> Filled {
   var filled = Filled { puzzle, buildings: [] }
   for building in blanks_by_number(puzzle) {
     if filled.buildings.size == limit { break }
-    filled.puzzle = filled.puzzle.with_number_at(building) else continue
-    filled.buildings.push(building)
+    if filled.puzzle.add_number(building) { filled.buildings.push(building) }
   }
 
   filled

@@ -2,6 +2,7 @@
 import cli
 import io
 import system
+import ./extra_numbers
 import ./maker { Request }
 import ./output { Output, SameFile, Unwritable }
 import ./picture
@@ -13,6 +14,8 @@ import ./wording
 // A narrower town has no room for a building with a street on each side, and no page has room for a
 // wider one.
 type TownSide = Int where 3 <= it <= 100
+
+type ExtraCount = Int where 0 <= it <= 10_000
 
 // Makes a lamp-placing puzzle. Prints an SVG picture of it beside its answer, unless you name a
 // file for either, or for the steps.
@@ -27,6 +30,9 @@ type TownSide = Int where 3 <= it <= 100
 // 5. Last light: E2 needs a lamp at E2.
 // Solved.
 //
+// Extra numbers go on blank buildings, the largest first and then in reading order. A number that
+// would make the puzzle easier than its grade is passed over. The town and its lamps stay the same.
+//
 // The options are:
 data Options {
   width: TownSide = 10,             // how many columns the town has
@@ -34,6 +40,7 @@ data Options {
   grade: Grade = :medium,           // the hardest kind of step that it needs
   symmetry: Symmetry = :half_turn,  // how its buildings match each other
   seed: u64?,                       // the number of a puzzle to make again, or else a random one
+  extra_numbers: ExtraCount = 0,    // give up to N blank buildings their numbers
   puzzle: cli.File?,                // save the puzzle's picture here
   answer: cli.File?,                // save the answer's picture here
   steps: cli.File?,                 // save the steps here, and label the pictures' columns and rows
@@ -71,10 +78,12 @@ fn output_for(part: output.Part, file: cli.File, take contents: Text) -> Output 
 
 // For a number that's too long to read, cli only says that it's out of range.
 fn with_range(take error: cli.Error) -> cli.Error {
-  if error.reason is :invalid and "{error.name}" is "--width" | "--height" {
-    cli.invalid("light-every-street", "{error.name} must be 3 to 100")
-  } else {
-    error
+  if error.reason is not :invalid { return error }
+
+  match "{error.name}" {
+    "--width" | "--height" => cli.invalid("light-every-street", "{error.name} must be 3 to 100")
+    "--extra-numbers" => cli.invalid("light-every-street", "{error.name} must be 0 to 10000")
+    else => error
   }
 }
 
@@ -99,7 +108,8 @@ fn main() -> u8 {
   made = maker.make(request)
     else return report(1, "found no {kind} in {maker.max_towns} towns, so try a larger size")
 
-  write_outputs(options, made, request.seed) catch e {
+  filled = extra_numbers.put_back(made, options.extra_numbers)
+  write_outputs(options, filled.puzzle, request.seed) catch e {
     return match e {
       SameFile(same) =>
         report(2, "--{same.first.name} and --{same.second.name} are one file, so nothing was saved")
@@ -108,5 +118,9 @@ fn main() -> u8 {
     }
   }
 
-  report(0, "made one {kind} ({made.grade.step}) from seed {request.seed}")
+  summary = "made one {kind} ({made.grade.step}) from seed {request.seed}"
+  if options.extra_numbers == 0 { return report(0, summary) }
+
+  count = filled.buildings.size
+  report(0, "{summary}, with {count} extra {if count == 1 { "number" } else { "numbers" }}")
 }

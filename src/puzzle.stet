@@ -32,13 +32,14 @@ pub fn Puzzle.of(town: Town) -> Puzzle? {
   Puzzle { town, lamps: progress.lamps, grade }
 }
 
-// Gives a building its number. Returns none if that would change the puzzle's grade.
-pub fn Puzzle.with_number_at(self, building: Spot) -> Puzzle? {
+// Gives a building its number, unless that would change the puzzle's grade. Returns true if it did.
+pub fn Puzzle.add_number(edit self, building: Spot) -> Bool {
   require @town.squares.contains(building), not @town.is_street(building)
 
   var town = copy @town
   town.squares.set(building, :numbered(answer.count_beside(@lamps, building)))
-  if solver.grade_of(town) != @grade { return none }
+  if solver.grade_of(town) != @grade { return false }
 
-  Puzzle { town, lamps: @lamps, grade: @grade }
+  @town = town
+  true
 }
