@@ -95,6 +95,9 @@ fn main() -> u8 {
   // No command line can start a search for a town that no page has room for.
   claim before maker.make(asked) { 3 <= asked.width <= 100 and 3 <= asked.height <= 100 }
 
+  // Whatever the extra numbers are, the outputs show a puzzle of the grade that was asked for.
+  claim before write_outputs(asked, shown, _) { shown.grade == asked.grade }
+
   options = cli.read<Options>("light-every-street") catch e { return cli.report(with_range(e)) }
   request = Request {
     width: options.width,

@@ -32,13 +32,32 @@ pub fn Puzzle.of(town: Town) -> Puzzle? {
   Puzzle { town, lamps: progress.lamps, grade }
 }
 
+// The two have the same buildings, lamps and grade.
+pub spec fn Puzzle.is_renumbering_of(self, other: Puzzle) -> Bool {
+  @town.has_streets_of(other.town) and @lamps == other.lamps and @grade == other.grade
+}
+
 // Gives a building its number, unless that would change the puzzle's grade. Returns true if it did.
 pub fn Puzzle.add_number(edit self, building: Spot) -> Bool {
-  require @town.squares.contains(building), not @town.is_street(building)
+  proved require @town.squares.contains(building), not @town.is_street(building)
+  claim never panics
+  claim @is_renumbering_of(old self)
+  claim every spot: Spot {
+    if result and spot == building {
+      @town.number_at(spot) is not none
+    } else {
+      @town.number_at(spot) == (old @town).number_at(spot)
+    }
+  }
 
   var town = copy @town
   town.squares.set(building, :numbered(answer.count_beside(@lamps, building)))
   if solver.grade_of(town) != @grade { return false }
+
+  // One more number can't allow another answer.
+  prove every other: Set<Spot> {
+    if answer.is_answer(town, other) { answer.is_answer(@town, other) }
+  }
 
   @town = town
   true
