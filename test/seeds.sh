@@ -43,3 +43,7 @@ check 1704840316 forty_puzzles --width 6 --grade easy --symmetry mirror
 check 2725384541 forty_puzzles --width 6 --grade medium --symmetry quarter-turn
 check 1615810539 forty_puzzles --width 7 --height 5 --grade hard
 check 2113407127 forty_puzzles --width 8 --grade expert --symmetry mirror
+
+# These are from the first version that had extra numbers.
+check 920799131 forty_puzzles --width 7 --grade medium --extra-numbers 3
+check 46598744 forty_puzzles --width 7 --grade expert --extra-numbers 3
