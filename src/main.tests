@@ -621,3 +621,56 @@ test "it says when it finds no puzzle, or can't save one" with scenarios {
     expect run_command("--width 5 --puzzle missing/p").exit_code == 3
   })
 }
+
+// Returns a run's result, and checks that it changed no file.
+fn run_without_change(arguments: Str) -> CommandResult {
+  before = all_files()
+  result = run_command(arguments)
+  expect all_files() == before
+  result
+}
+
+// A search for this town would outlast the test's time limit.
+test "an output that can't be saved is refused before the search" with scenarios {
+  (outputs, exit_code, problem) = each(
+    (
+      "--puzzle missing/p.svg",
+      3,
+      "couldn't write the picture: \"missing/p.svg\": no such file or folder",
+    ),
+    (
+      "--puzzle /dev/stdout --answer a.svg --steps old",
+      3,
+      "couldn't write the steps: \"old\": it's a folder",
+    ),
+    (
+      "--puzzle p.svg --answer ./p.svg",
+      2,
+      "--puzzle and --answer are one file, so nothing was saved",
+    ),
+    (
+      "--answer new.svg --steps ./new.svg",
+      2,
+      "--answer and --steps are one file, so nothing was saved",
+    ),
+  )
+  with_tool(() => {
+    for name in ["p.svg", "a.svg", "old/s.txt"] { write_file(name, name) }
+    expect run_without_change("--width 100 --grade expert --seed 1 {outputs}")
+      == CommandResult { exit_code, stderr: "light-every-street: {problem}\n" }
+  })
+}
+
+test "a wrong option is reported first, then an output, and last that there's no puzzle"
+    with scenarios {
+  (options, exit_code, problem) = each(
+    ("--puzzle missing/p.svg --height 2", 2, "--height must be 3 to 100"),
+    ("--puzzle missing/p.svg", 3, "missing/p.svg"),
+    ("--puzzle p.svg --answer a.svg", 1, "found no 3 by 3 hard puzzle"),
+  )
+  with_tool(() => {
+    write_file("p.svg", "old puzzle\n")
+    result = run_without_change("--width 3 --grade hard --seed 1 {options}")
+    expect result.exit_code == exit_code and result.stdout == "" and result.stderr.contains(problem)
+  })
+}
