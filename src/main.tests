@@ -674,3 +674,47 @@ test "a wrong option is reported first, then an output, and last that there's no
     expect result.exit_code == exit_code and result.stdout == "" and result.stderr.contains(problem)
   })
 }
+
+table Destination | path: Str {
+  old_file        | "old"
+  old_file_again  | "./old"
+  new_file        | "new"
+  new_file_again  | "NEW"
+  other_new_file  | "folder/new"
+  link_to_new     | "link"
+  stream          | "/dev/stdout"
+  missing_folder  | "missing/new"
+  folder          | "folder"
+  below_a_file    | "old/new"
+  read_only_file  | "read_only"
+  in_locked       | "locked/new"
+  old_in_locked   | "locked/old"
+}
+
+// There's no 3 by 3 hard puzzle, so any other refusal of one came before the search.
+test "whatever outputs a save refuses are refused in the same words if there's no puzzle" (
+  puzzle: Destination?,
+  answer: Destination?,
+  steps: Destination?,
+) with scenarios {
+  var outputs = ""
+  for (option, destination) in [("puzzle", puzzle), ("answer", answer), ("steps", steps)] {
+    if destination is some(named) { outputs.add(" --{option} {named.path}") }
+  }
+
+  with_tool(() => {
+    main_host().edit_disk(disk => { disk.ignores_case = true })
+    for name in ["old", "folder/old", "read_only", "locked/old"] { write_file(name, name) }
+    file_details.make_symlink("new", "link")
+    file_details.chmod("read_only", 0o444)
+    file_details.chmod("locked", 0o555)
+
+    without_puzzle = run_without_change("--width 3 --grade hard --seed 1{outputs}")
+    with_puzzle = run_command("--width 3 --grade easy --seed 1{outputs}")
+    if with_puzzle.exit_code == 0 {
+      expect without_puzzle.exit_code == 1 and without_puzzle.stdout == ""
+    } else {
+      expect without_puzzle == with_puzzle
+    }
+  })
+}
