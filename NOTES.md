@@ -52,6 +52,9 @@
 - An output replaces any file of that name. If any two of `--puzzle`, `--answer` and `--steps` are one
   file, by whatever names, nothing is saved or sent, and the command names those two and exits with 2.
   If all three are, it names the first two. If the third can't be written, it may exit with 3 for that.
+- The outputs are tried before the search, and again at the save. So a wrong option is reported first,
+  then an output that can't be written or is named twice, and only then that no puzzle was found.
+  Nothing is left on the disk during the search, and no pipe is opened until it's written.
 - Pipes and devices get the puzzle, the answer and the steps, in that order.
 - An output that's named for a pipe whose reader has gone can't be written, so that exits with 3. With
   no output named, the command then ends quietly, as others do after `| head`.

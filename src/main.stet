@@ -4,7 +4,7 @@ import io
 import system
 import ./extra_numbers
 import ./maker { Request }
-import ./output { Output, SameFile, Unwritable }
+import ./output { Output, Part, SameFile, Unwritable }
 import ./picture
 import ./puzzle { Puzzle }
 import ./solver { Grade }
@@ -52,18 +52,11 @@ fn write_outputs(options: Options, made: Puzzle, seed: u64) {
   has_labels = options.steps is not none
   puzzle_page = picture.puzzle_page(made.town, made.grade, seed, has_labels)
   answer_page = picture.answer_page(made, seed, has_labels)
-  var outputs = List<Output>()
-  if options.puzzle is some(file) {
-    outputs.push(output_for(:puzzle, file, picture.document([puzzle_page])))
-  }
-
-  if options.answer is some(file) {
-    outputs.push(output_for(:answer, file, picture.document([answer_page])))
-  }
-
-  if options.steps is some(file) {
-    outputs.push(output_for(:steps, file, wording.worked_solution(made, seed)))
-  }
+  outputs = named_outputs(options, part => match part {
+    :puzzle => picture.document([puzzle_page])
+    :answer => picture.document([answer_page])
+    :steps => wording.worked_solution(made, seed)
+  })
 
   if outputs.is_empty() {
     io.save_or_print(none, add => add(picture.document([puzzle_page, answer_page])))
@@ -72,8 +65,16 @@ fn write_outputs(options: Options, made: Puzzle, seed: u64) {
   }
 }
 
-fn output_for(part: output.Part, file: cli.File, take contents: Text) -> Output {
-  Output { part, path: file.path(), contents }
+fn named_outputs(options: Options, contents_of: fn(Part) -> Text) -> List<Output> {
+  Part.all.filter_map(part => {
+    file = try match part {
+      :puzzle => options.puzzle
+      :answer => options.answer
+      :steps => options.steps
+    }
+
+    Output { part, path: file.path(), contents: contents_of(part) }
+  })
 }
 
 // For a number that's too long to read, cli only says that it's out of range.
@@ -95,6 +96,9 @@ fn main() -> u8 {
   // No command line can start a search for a town that no page has room for.
   claim before maker.make(asked) { 3 <= asked.width <= 100 and 3 <= asked.height <= 100 }
 
+  // No search starts until the outputs have been tried.
+  claim before maker.make(_) { output.check returned _ }
+
   // Whatever the extra numbers are, the outputs show a puzzle of the grade that was asked for.
   claim before write_outputs(asked, shown, _) { shown.grade == asked.grade }
 
@@ -107,19 +111,25 @@ fn main() -> u8 {
     seed: options.seed else u64(Random.below(1_000_000_000)),
   }
 
-  kind = "{request.width} by {request.height} {request.grade.name} puzzle"
-  made = maker.make(request)
-    else return report(1, "found no {kind} in {maker.max_towns} towns, so try a larger size")
-
-  filled = extra_numbers.put_back(made, options.extra_numbers)
-  write_outputs(options, filled.puzzle, request.seed) catch e {
-    return match e {
+  run(options, request) catch e {
+    match e {
       SameFile(same) =>
         report(2, "--{same.first.name} and --{same.second.name} are one file, so nothing was saved")
       Unwritable(failed) => report(3, "couldn't write the {failed.part.noun}: {failed.error}")
       io.Error(error) => report(3, "couldn't write the picture: {error}")
     }
   }
+}
+
+fn run(options: Options, request: Request) -> u8 {
+  output.check(named_outputs(options, _ => ""))
+
+  kind = "{request.width} by {request.height} {request.grade.name} puzzle"
+  made = maker.make(request)
+    else return report(1, "found no {kind} in {maker.max_towns} towns, so try a larger size")
+
+  filled = extra_numbers.put_back(made, options.extra_numbers)
+  write_outputs(options, filled.puzzle, request.seed)
 
   summary = "made one {kind} ({made.grade.step}) from seed {request.seed}"
   if options.extra_numbers == 0 { return report(0, summary) }

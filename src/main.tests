@@ -359,12 +359,12 @@ fn each_choice_of_files() -> (Text?, Text?) {
 test "whichever write, sync or rename fails, it saves every picture or none" with scenarios {
   with_tool(() => {
     (puzzle, answer) = each_choice_of_files()
-    changes_that_work = each(0..=30)
+    changes_that_work = each(0..=50)
     main_host().edit_disk(disk => { disk.failing_changes = [changes_that_work] })
     expect save_all_or_none(puzzle, answer).exit_code is 0 | 3
 
     // The last case ends before its fault, which shows that every change was tried.
-    if changes_that_work == 30 {
+    if changes_that_work == 50 {
       expect main_host().edit_disk(disk => disk.failing_changes.size) == 1
     }
   })
@@ -403,10 +403,10 @@ test "with the steps too, whichever change fails, it saves every output or none"
   set_time_limit(120s)
   with_tool(() => {
     (puzzle, answer, steps) = each_choice_with_steps()
-    changes_that_work = each(0..=70)
+    changes_that_work = each(0..=100)
     main_host().edit_disk(disk => { disk.failing_changes = [changes_that_work] })
     expect save_all_or_none(puzzle, answer, steps).exit_code is 0 | 3
-    if changes_that_work == 70 {
+    if changes_that_work == 100 {
       expect main_host().edit_disk(disk => disk.failing_changes.size) == 1
     }
   })
@@ -416,11 +416,11 @@ test "with the steps too, whichever call fails, it saves every output or none" w
   set_time_limit(120s)
   with_tool(() => {
     write_file("old_a", "old answer")
-    calls_that_work = each(0..=300)
+    calls_that_work = each(0..=450)
     main_host().edit_disk(disk => { disk.failing_calls = [calls_that_work] })
     result = save_all_or_none("p", each("a", "old_a"), "s", may_leave_draft: true)
     expect result.exit_code is 0 | 3
-    if calls_that_work == 300 {
+    if calls_that_work == 450 {
       expect main_host().edit_disk(disk => disk.failing_calls.size) == 1
     }
   })

@@ -2,6 +2,8 @@
 import file_changes
 import file_details
 import io
+import system
+import unix { FileInfo }
 
 pub table Part | noun: Str {
   puzzle       | "picture"
@@ -17,22 +19,19 @@ pub data Unwritable { part: Part, error: io.Error }
 // Abandons a write that was begun only to see whether it works.
 type Rehearsed {}
 
+// Fails if it can already be seen that these outputs can't be written. It leaves no file changed,
+// and opens no pipe.
+pub fn check(outputs: [Output]) {
+  (_, files) = rehearse(outputs)
+  compare_new_files(files)
+}
+
 // What's sent to a stream can't be taken back. So every output is tried before anything is sent,
 // and no file is replaced until everything has been.
 pub fn write_together(outputs: [Output]) {
   require outputs.size <= 3
 
-  shared = shared_file(outputs)
-  var streams = List<Output>(), files = List<Output>()
-  for output in outputs {
-    output.attempt(() => {
-      check_opens(output.path)
-      if rehearse_save(output) { files.push(output) } else { streams.push(output) }
-    })
-
-    // This comes after the first name's trial, so that a folder named twice is called a folder.
-    if shared is some(same) and same.first == output.part { fail same }
-  }
+  (streams, files) = rehearse(outputs)
 
   // `replace_files` finds a new file that's named twice, but by then a third output could be gone.
   if outputs.size == 3 { compare_new_files(files) }
@@ -45,6 +44,23 @@ pub fn write_together(outputs: [Output]) {
     for at, file in files { file.attempt(() => restore(file.path, originals[at])) }
     fail e
   }
+}
+
+// Tries each output, and returns those that are streams and those that are files.
+fn rehearse(outputs: [Output]) -> (List<Output>, List<Output>) {
+  shared = shared_file(outputs)
+  var streams = List<Output>(), files = List<Output>()
+  for output in outputs {
+    output.attempt(() => {
+      check_opens(output.path)
+      if rehearse_save(output) { files.push(output) } else { streams.push(output) }
+    })
+
+    // This comes after the first name's trial, so that a folder named twice is called a folder.
+    if shared is some(same) and same.first == output.part { fail same }
+  }
+
+  (streams, files)
 }
 
 // An io.Error's path is only for show, so this records which output it was about.
@@ -85,13 +101,21 @@ fn compare_new_files(files: [Output]) {
   }
 }
 
-// Fails as a write to this path would. A pipe isn't tried, since closing it would end its reader's
-// input.
+// Fails as a write to this path would. A pipe isn't opened, since closing it would end its
+// reader's input.
 fn check_opens(path: Path) {
   kind = io.stat(path)?.kind catch _ { none }  // The write below explains this failure better.
-  if kind == :pipe { return }
+  if kind != :pipe {
+    io.save_or_print(path, _ => { fail Rehearsed {} }) catch Rehearsed(_) {}
+  } else if named_kind(path) == :pipe and FileInfo.check_access(path, :write) is :failed(reason) {
+    fail io.error(path, reason)
+  }
+}
 
-  io.save_or_print(path, _ => { fail Rehearsed {} }) catch Rehearsed(_) {}
+// What the name leads to, or none if it can't be followed. A descriptor counts as just a link,
+// since the permissions of what it leads to needn't apply.
+fn named_kind(path: Path) -> system.FileKind? {
+  file_details.metadata(file_details.resolve_link(path), follow: false)?.kind catch _ { none }
 }
 
 // Takes a save as far as it can go without replacing the file. Returns false for a stream: a pipe,

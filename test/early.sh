@@ -50,3 +50,15 @@ for outputs in "--puzzle new.link --answer other --steps old" "--puzzle pipe --a
   [ "$status" = 124 ]
   [ "$(list_files)" = "$before" ]
 done
+
+# A folder that goes missing during a search of some seconds is noticed before anything is sent.
+mkdir ../gone
+"$PROGRAM" --width 80 --seed 1 --puzzle /dev/stdout --answer old --steps ../gone/new \
+  > ../printed 2> ../report &
+sleep 0.3
+rm -r ../gone
+status=0
+wait $! || status=$?
+[ "$status" = 3 ]
+[ ! -s ../printed ]
+[ "$(list_files)" = "$before" ]
