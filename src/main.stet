@@ -115,7 +115,7 @@ fn main() -> u8 {
     match e {
       SameFile(same) =>
         report(2, "--{same.first.name} and --{same.second.name} are one file, so nothing was saved")
-      Unwritable(failed) => report(3, "couldn't write the {failed.part.noun}: {failed.error}")
+      Unwritable(failed) => report(3, "couldn't write the {failed.part.noun}: {failed.problem}")
       io.Error(error) => report(3, "couldn't write the picture: {error}")
     }
   }

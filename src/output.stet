@@ -14,7 +14,7 @@ pub table Part | noun: Str {
 pub data Output { part: Part, path: Path, contents: Text }
 
 pub data SameFile { first: Part, second: Part }
-pub data Unwritable { part: Part, error: io.Error }
+pub data Unwritable { part: Part, problem: Text }
 
 // Abandons a write that was begun only to see whether it works.
 type Rehearsed {}
@@ -65,7 +65,26 @@ fn rehearse(outputs: [Output]) -> (List<Output>, List<Output>) {
 
 // An io.Error's path is only for show, so this records which output it was about.
 fn Output.attempt<T, E>(self, action: fn() -> T fails E | io.Error) -> T {
-  action() catch io.Error(error) { fail Unwritable { part: @part, error } }
+  action() catch io.Error(error) {
+    fail Unwritable { part: @part, problem: explain(@path, error) }
+  }
+}
+
+// Words a failure. The library's reason for refusing /dev/fd/3 or higher can be a false one.
+fn explain(path: Path, error: io.Error) -> Text {
+  name = path.display()
+  is_extra_descriptor = name.strip_prefix("/dev/fd/")?.to_int() is some(number) and number >= 3
+  if not is_extra_descriptor { return "{error}" }
+
+  stat = (io.stat(path) catch _ { none }) else return "{error}"
+  may_write = FileInfo.check_access(path, :write) is :done
+  match stat.kind {
+    :file if stat.size > 0 and may_write and error.reason == :denied =>
+      "\"{name}\": the file isn't empty, but /dev/stdout can collect several runs"
+    // The user didn't open it, so the runtime took its number for one of its own.
+    :unknown => "{io.error(path, :missing)}"
+    else => "{error}"
+  }
 }
 
 fn Output.stat(self) -> io.Stat? { @attempt(() => io.stat(@path)) }
