@@ -15,8 +15,8 @@
 5. The pictures show that very puzzle and its answer, and the puzzle's picture gives no lamp away.
 6. The same seed and options give me the same puzzle again, in later versions too, for sides of
    3 to 100.
-7. A run that reports a failure has changed none of the files that I named, within the limits in
-   README.md.
+7. A run that reports a failure, early or late, has changed none of the files that I named: not their
+   contents, dates, owners or links. That's within the limits in README.md.
 8. A run that succeeds has saved each output that I named, whole, and all are of the same puzzle.
 9. Every line of the steps follows from the town and the lines before it, with no guess, and the
    numbered lines place exactly the answer's lamps.
@@ -55,6 +55,8 @@
 - The outputs are tried before the search, and again at the save. So a wrong option is reported first,
   then an output that can't be written or is named twice, and only then that no puzzle was found.
   Nothing is left on the disk during the search, and no pipe is opened until it's written.
+- In a sticky folder that everyone can write, such as /tmp, a file that's neither mine nor the folder's
+  owner's is refused, even for root, since someone could have planted it.
 - Pipes and devices get the puzzle, the answer and the steps, in that order.
 - An output that's named for a pipe whose reader has gone can't be written, so that exits with 3. With
   no output named, the command then ends quietly, as others do after `| head`.

@@ -376,10 +376,10 @@ test "whichever call to the disk fails, even a read, it saves every picture or n
   set_time_limit(120s)
   with_tool(() => {
     (puzzle, answer) = each_choice_of_files()
-    calls_that_work = each(0..=200)
+    calls_that_work = each(0..=260)
     main_host().edit_disk(disk => { disk.failing_calls = [calls_that_work] })
     expect save_all_or_none(puzzle, answer, may_leave_draft: true).exit_code is 0 | 3
-    if calls_that_work == 200 {
+    if calls_that_work == 260 {
       expect main_host().edit_disk(disk => disk.failing_calls.size) == 1
     }
   })

@@ -3,7 +3,7 @@ import file_changes
 import file_details
 import io
 import system
-import unix { FileInfo }
+import unix { FileControl, FileInfo }
 
 pub table Part | noun: Str {
   puzzle       | "picture"
@@ -52,6 +52,7 @@ fn rehearse(outputs: [Output]) -> (List<Output>, List<Output>) {
   var streams = List<Output>(), files = List<Output>()
   for output in outputs {
     output.attempt(() => {
+      check_replaceable(output.path)
       check_opens(output.path)
       if rehearse_save(output) { files.push(output) } else { streams.push(output) }
     })
@@ -117,6 +118,24 @@ fn compare_new_files(files: [Output]) {
         fail e
       }
     })
+  }
+}
+
+// Fails for a file that may be written but not replaced, such as a colleague's in a folder of mode
+// 1777. That depends on privileges as well as owners, so this asks the system. Removing the name as
+// a folder can't work on a file, but it's first put to the same test as a rename over it.
+fn check_replaceable(path: Path) {
+  if named_kind(path) != :file { return }
+
+  file = file_details.resolve_link(path)
+  (some(name), :ok(folder)) = (file.name(), FileInfo.open_parent(file, :manage)) else return
+
+  // Other failures are left to the rest of the trial. EACCES may only be a sandbox's ban on rmdir.
+  if FileControl.remove_folder_in(folder, name.bytes) is :failed(:denied)
+      and FileInfo.take_cause(:denied)?.name() == "EPERM" {
+    _ = io.open_to_write(file, create: false, durable: false)  // There may be a plainer reason.
+    note = "it's writable, but its replacement couldn't be created in the same folder"
+    fail io.Error { path: "{file} ({note})", reason: :denied }
   }
 }
 
