@@ -1,0 +1,46 @@
+#!/bin/sh
+# Stops real runs with one signal. The files are then all old or all new, with nothing beside them.
+set -eu
+
+options="--width 5 --grade easy --puzzle p --answer a --steps s"
+microseconds() { echo $(($(date +%s%N) / 1000)); }
+
+mkdir old new
+(cd old && "$PROGRAM" $options --seed 1 2> ../report)
+started=$(microseconds)
+(cd new && "$PROGRAM" $options --seed 2 2> ../report)
+run_time=$(($(microseconds) - started))
+
+# Takes a signal, the seconds until it's sent and a command, and runs that on a copy of the old files.
+# A command that outlasts its signal by $grace seconds is killed.
+stop() {
+  signal=$1 delay=$2
+  shift 2
+  rm -rf work
+  cp -r old work
+  status=0
+  (cd work && exec timeout --foreground --preserve-status -s "$signal" -k "$grace" "$delay" "$@") \
+    2> report || status=$?
+}
+
+ended_by_signal() { [ "$status" -gt 128 ] && [ "$(kill -l "$status")" = "$signal" ]; }
+files_are() { diff -r "$1" work > differences; }
+
+complain() {
+  echo "$signal after $delay s, $1: it exited with $status, and left:" $(ls -A work) >&2
+  exit 1
+}
+
+# The moments are spread over a whole run. Other tests may be keeping the disk busy, so this doesn't
+# time the stop.
+grace=60
+for moment in $(seq 300); do
+  for signal in INT TERM HUP; do
+    stop $signal "$((run_time * moment / 300 + 1))e-6" "$PROGRAM" $options --seed 2
+    if files_are new; then
+      [ "$status" = 0 ] || ended_by_signal
+    else
+      files_are old && ended_by_signal
+    fi || complain "with three files to save"
+  done
+done
