@@ -1,6 +1,7 @@
 // These tests run the real main on a simulated machine.
 import file_details
 import file_trees
+import unix
 import server/scenarios {
   CommandResult, check_all_or_nothing, main_host, read_file, run_command, write_file,
 }
@@ -715,6 +716,63 @@ test "whatever outputs a save refuses are refused in the same words if there's n
       expect without_puzzle.exit_code == 1 and without_puzzle.stdout == ""
     } else {
       expect without_puzzle == with_puzzle
+    }
+  })
+}
+
+const stop_signals: List<unix.SignalKind> = [:int, :term, :hup]
+
+// How long each sync takes. No other time passes, so a signal in each tick comes between each two.
+const tick = 250ms
+
+// Starts a save of three files, and returns false if it ends within that many ticks. Otherwise it
+// stops the run, which has to end by that signal, and leave the files all old or all new.
+fn stop_save(ticks: Int, signal: unix.SignalKind, time_to_end: Duration) -> Bool {
+  all_old = all_files()
+  var all_new = copy all_old
+  contents = small_outputs(true)
+  for at, name in ["p", "a", "s"] { all_new[name] = copy contents[at].bytes }
+
+  scenarios.set_disk_fault(:slow(tick), optional: true)
+  process = scenarios.start_command("--width 5 --seed 3 --puzzle p --answer a --steps s")
+  if process.wait_for_exit(tick * ticks + tick / 2) is some(exit_code) {
+    expect all_files() == if exit_code == 0 { all_new } else { all_old }
+    return false
+  }
+
+  process.signal(signal)
+  expect process.wait_for_exit(time_to_end) == Int(signal.exit_code())
+  expect all_files() == all_old or all_files() == all_new
+  true
+}
+
+test "whenever it's stopped, it ends within a second, with the files all old or all new"
+    with scenarios {
+  with_tool(() => {
+    for name in ["p", "a", "s"] {
+      if each(false, true) { write_file(name, "old") }
+    }
+
+    ticks = each(0..=25)
+    was_stopped = stop_save(ticks, each(stop_signals), time_to_end: 1s)
+
+    // The last case outlasts the run, which shows that every moment was tried.
+    if ticks == 0 { expect was_stopped }
+    if ticks == 25 { expect not was_stopped }
+  })
+}
+
+test "a signal doesn't cut short the undoing of a failed save" with scenarios {
+  set_time_limit(120s)
+  with_tool(() => {
+    for name in ["p", "s"] { write_file(name, "old") }
+    changes_that_work = each(0..=70)
+    main_host().edit_disk(disk => { disk.failing_changes = [changes_that_work] })
+    ticks = each(0..=20)
+    was_stopped = stop_save(ticks, :int, time_to_end: 5s)
+    if ticks == 20 { expect not was_stopped }
+    if ticks == 20 and changes_that_work == 70 {
+      expect main_host().edit_disk(disk => disk.failing_changes.size) == 1
     }
   })
 }

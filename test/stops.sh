@@ -44,3 +44,37 @@ for moment in $(seq 300); do
     fi || complain "with three files to save"
   done
 done
+
+mkfifo unopened unread
+grace=1
+for signal in INT TERM HUP; do
+  stop $signal 0.5 "$PROGRAM" --width 100 --grade expert --puzzle new --answer other --steps s
+  ended_by_signal && files_are old || complain "during the search"
+
+  stop $signal 0.5 "$PROGRAM" --width 5 --puzzle p --answer ../unopened --steps new
+  ended_by_signal && files_are old || complain "while a pipe has no reader"
+done
+
+# This fills the pipe, which nobody reads.
+exec 3<> unread
+timeout 0.5 cat /dev/zero >&3 || [ $? = 124 ]
+for signal in INT TERM HUP; do
+  for stream in ../unread /dev/stdout /dev/fd/3; do
+    stop $signal 0.5 "$PROGRAM" --width 5 --puzzle p --answer $stream --steps new >&3
+    ended_by_signal && files_are old || complain "while $stream is full"
+  done
+done
+
+# Under nohup, hang-ups change nothing, however many come. The shell ignores them as nohup would.
+for try in $(seq 20); do
+  rm -rf work report
+  cp -r old work
+  (
+    cd work
+    trap '' HUP
+    "$PROGRAM" $options --seed 2 2> ../report &
+    while [ ! -s ../report ] && kill -HUP $! 2> /dev/null; do :; done
+    wait $!
+  )
+  files_are new
+done
