@@ -25,6 +25,8 @@
 12. Every extra number is exact. The buildings, the lamps and the numbers that were already there are
     those of the same run without `--extra-numbers`.
 13. Without `--extra-numbers`, or with 0, every output is as before.
+14. A run that's stopped by one Ctrl-C, TERM or hang-up leaves my files all old or all new, and nothing
+    else. It ends by that signal, within a second unless the disk is too slow for both.
 
 ## Other rules
 - Only the buildings are symmetric. Numbers and lamps needn't be.

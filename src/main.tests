@@ -727,7 +727,12 @@ const tick = 250ms
 
 // Starts a save of three files, and returns false if it ends within that many ticks. Otherwise it
 // stops the run, which has to end by that signal, and leave the files all old or all new.
-fn stop_save(ticks: Int, signal: unix.SignalKind, time_to_end: Duration) -> Bool {
+fn stop_save(
+  ticks: Int,
+  signal: unix.SignalKind,
+  time_to_end: Duration,
+  may_leave_draft: Bool = false,
+) -> Bool {
   all_old = all_files()
   var all_new = copy all_old
   contents = small_outputs(true)
@@ -742,7 +747,12 @@ fn stop_save(ticks: Int, signal: unix.SignalKind, time_to_end: Duration) -> Bool
 
   process.signal(signal)
   expect process.wait_for_exit(time_to_end) == Int(signal.exit_code())
-  expect all_files() == all_old or all_files() == all_new
+  var after = all_files()
+  if may_leave_draft {
+    after.retain((name, _) => not file_trees.is_unfinished(name))
+  }
+
+  expect after == all_old or after == all_new
   true
 }
 
@@ -762,6 +772,7 @@ test "whenever it's stopped, it ends within a second, with the files all old or 
   })
 }
 
+// The change that fails may be the removal of a draft.
 test "a signal doesn't cut short the undoing of a failed save" with scenarios {
   set_time_limit(120s)
   with_tool(() => {
@@ -769,7 +780,7 @@ test "a signal doesn't cut short the undoing of a failed save" with scenarios {
     changes_that_work = each(0..=70)
     main_host().edit_disk(disk => { disk.failing_changes = [changes_that_work] })
     ticks = each(0..=20)
-    was_stopped = stop_save(ticks, :int, time_to_end: 5s)
+    was_stopped = stop_save(ticks, :int, time_to_end: 5s, may_leave_draft: true)
     if ticks == 20 { expect not was_stopped }
     if ticks == 20 and changes_that_work == 70 {
       expect main_host().edit_disk(disk => disk.failing_changes.size) == 1

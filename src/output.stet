@@ -1,9 +1,11 @@
-// Writes up to three outputs, so that a failure leaves their files as they were.
+// Writes up to three outputs, so that a failure leaves their files as they were, and a signal
+// leaves them all old or all new. Signals are held whenever there's a draft or a half-made change.
 import file_changes
 import file_details
 import io
 import system
 import unix { FileControl, FileInfo }
+import ./signals
 
 pub table Part | noun: Str {
   puzzle       | "picture"
@@ -40,8 +42,22 @@ pub fn write_together(outputs: [Output]) {
 
   // A rename can be refused even now, as it is for a file that's mounted by itself.
   originals = files.map(file => file.attempt(() => contents_of(file.path)))
-  replace_files(files) catch e {
-    for at, file in files { file.attempt(() => restore(file.path, originals[at])) }
+  signals.hold(() => restore_on_failure(files, originals, () => replace_files(files)))
+
+  // The files are all new by now, so a signal needn't wait for these syncs.
+  restore_on_failure(files, originals, () => sync_folders(files))
+}
+
+fn restore_on_failure<E>(
+  files: [Output],
+  originals: [Contents],
+  change: fn() fails E | Unwritable,
+) {
+  change() catch e {
+    signals.hold(() => {
+      for at, file in files { file.attempt(() => restore(file.path, originals[at])) }
+    })
+
     fail e
   }
 }
@@ -51,11 +67,11 @@ fn rehearse(outputs: [Output]) -> (List<Output>, List<Output>) {
   shared = shared_file(outputs)
   var streams = List<Output>(), files = List<Output>()
   for output in outputs {
-    output.attempt(() => {
+    output.attempt(() => signals.hold(() => {
       check_replaceable(output.path)
       check_opens(output.path)
       if rehearse_save(output) { files.push(output) } else { streams.push(output) }
-    })
+    }))
 
     // This comes after the first name's trial, so that a folder named twice is called a folder.
     if shared is some(same) and same.first == output.part { fail same }
@@ -108,16 +124,11 @@ fn compare_new_files(files: [Output]) {
   new_files = files.filter(file => file.stat() is none)
   for at in 0..new_files.size - 1 {
     file = new_files[at]
-    file.attempt(() => {
-      {
-        save_after(file, () => {})
-        if shared_file(new_files) is some(same) { fail same }
-        restore(file.path, :missing)
-      } catch e {
-        restore(file.path, :missing)
-        fail e
-      }
-    })
+    signals.hold(() => restore_on_failure([file], [:missing], () => file.attempt(() => {
+      save_after(file, () => {})
+      if shared_file(new_files) is some(same) { fail same }
+      restore(file.path, :missing)
+    })))
   }
 }
 
@@ -170,8 +181,9 @@ fn rehearse_save(output: Output) -> Bool {
 }
 
 // Writes a draft beside the file, calls `prerequisite`, and replaces the file if that succeeds.
+// It doesn't sync the folder.
 fn save_after<E>(file: Output, prerequisite: fn() fails E | io.Error) {
-  file_changes.save_by_writer(file.path, draft => {
+  file_changes.save_by_writer(file.path, durable: false, draft => {
     draft.add(file.contents)
     draft.sync()
     prerequisite()
@@ -196,6 +208,12 @@ fn replace_files(files: [Output]) fails Unwritable | SameFile {
     // A new file's names can't be compared until it exists.
     if shared_file(files) is some(same) { fail same }
   }))
+}
+
+fn sync_folders(files: [Output]) {
+  for file in files {
+    file.attempt(() => io.sync_parent(file_details.resolve_link(file.path)))
+  }
 }
 
 type Contents = missing | unreadable | bytes(List<u8>)
