@@ -787,3 +787,26 @@ test "a signal doesn't cut short the undoing of a failed save" with scenarios {
     }
   })
 }
+
+// README.md gives this example.
+test "two seeds can give one small puzzle" with scenarios {
+  command = "--width 6 --symmetry mirror --grade hard"
+  with_tool(() => {
+    write_file("p.svg", "old puzzle\n")
+    expect run_command("{command} --seed 15 --puzzle other.svg").exit_code == 0
+    result = run_command("{command} --seed 16 --puzzle p.svg --answer a.svg --steps /dev/stdout")
+    expect board_in("p.svg") == board_in("other.svg")
+    expect result.exit_code == 0 and result.stdout == """
+      Light Every Street no. 16: 6 by 6, hard
+      1. Blocking: a lamp at B1 would leave the 2 at A2 short.
+      2. Counting: the 1 at C1 needs a lamp at C2.
+      3. Counting: the 2 at A2 needs lamps at A1, A3.
+      4. Counting: the 2 at A5 needs lamps at B5, A6.
+      5. Counting: the 1 at D6 needs a lamp at E6.
+      6. Counting: the 1 at F5 needs a lamp at F4.
+      7. Last light: F1 needs a lamp at F1.
+      Solved.
+
+      """
+  })
+}
