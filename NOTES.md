@@ -1,11 +1,7 @@
 # Notes
 
 ## Open questions
-- Should `--extra-numbers` be allowed to make a puzzle easier than its grade? The ticket puts the
-  largest numbers back first, but one of those often makes the grade's step needless, which breaks
-  rules 3 and 10. For now the grade wins: such a number is passed over, and the next is tried. So
-  `--width 6 --height 5 --grade hard --seed 14 --extra-numbers 2` puts back only the 1 at D2, since the
-  1 at C4 would make it easy. The other choice is to put them all back, and print the lower grade.
+None.
 
 ## Rules that must always hold
 1. In the answer, every street square is lit, no lamp lights another and every number is exact.

@@ -179,6 +179,28 @@ test "a hard puzzle with extra numbers still needs blocking" with scenarios {
   })
 }
 
+test "an extra number that would lower the grade is passed over" with scenarios {
+  options = "--grade hard --seed 14 --extra-numbers 2"
+  with_tool(() => {
+    expect steps_for(options, "from seed 14, with 1 extra number") == """
+      Light Every Street no. 14: 6 by 5, hard
+      1. Counting: the 0 at B1 rules out A1, C1, B2.
+      2. Counting: the 2 at C3 needs lamps at C2, B3.
+      3. Counting: the 1 at D2 rules out D1.
+      4. Counting: the 0 at D3 rules out E3, D4.
+      5. Counting: the 2 at E2 needs lamps at E1, F2.
+      6. Last light: E3 needs a lamp at E4.
+      7. Counting: the 1 at E5 rules out D5.
+      8. Blocking: a lamp at A5 would leave the 2 at B4 short.
+      9. Last light: A1 needs a lamp at A4.
+      10. Counting: the 2 at B4 rules out B5.
+      11. Last light: B5 needs a lamp at C5.
+      Solved.
+
+      """
+  })
+}
+
 test "an expert puzzle with an extra number still needs a what-if" with scenarios {
   options = "--grade expert --seed 133 --extra-numbers 1"
   with_tool(() => {
