@@ -56,7 +56,7 @@ mkdir ../gone
 "$PROGRAM" --width 80 --seed 1 --puzzle /dev/stdout --answer old --steps ../gone/new \
   > ../printed 2> ../report &
 sleep 0.3
-rm -r ../gone
+mv ../gone ../moved
 status=0
 wait $! || status=$?
 [ "$status" = 3 ]
