@@ -117,6 +117,60 @@ test "the steps solve the pictures' puzzle, which is the same as without them" w
   })
 }
 
+test "the steps' heading gives the longest seed in full" with scenarios {
+  options = "--width 6 --symmetry quarter-turn --grade hard --seed 18446744073709551615"
+  with_tool(() => {
+    result = run_command("{options} --steps /dev/stdout")
+    expect result.exit_code == 0 and result.stdout == """
+      Light Every Street no. 18446744073709551615: 6 by 6, hard
+      1. Counting: the 0 at C2 rules out C1, B2, D2, C3.
+      2. Counting: the 0 at D5 rules out D4, C5, E5, D6.
+      3. Counting: the 0 at A6 rules out A5, B6.
+      4. Last light: B5 needs a lamp at B5.
+      5. Counting: the 1 at B4 rules out B3, A4, C4.
+      6. Blocking: a lamp at F4 would leave the 3 at E3 short.
+      7. Blocking: a lamp at E6 would leave C4 dark.
+      8. Counting: the 1 at F6 needs a lamp at F5.
+      9. Counting: the 3 at E3 needs lamps at E2, D3, E4.
+      10. Last light: B1 needs a lamp at B1.
+      11. Last light: A2 needs a lamp at A2.
+      12. Last light: C6 needs a lamp at C6.
+      Solved.
+
+      """
+  })
+}
+
+test "a what-if's lines are indented among the numbered steps" with scenarios {
+  with_tool(() => {
+    result = run_command("--width 5 --grade expert --seed 251 --steps /dev/stdout")
+    expect result.exit_code == 0 and result.stdout == """
+      Light Every Street no. 251: 5 by 5, expert
+      1. Counting: the 0 at B5 rules out B4, A5.
+      2. Blocking: a lamp at E2 would leave the 1 at D1 short.
+      3. Blocking: a lamp at D4 would leave the 1 at C5 short.
+      4. What if a lamp stood at A1?
+          Counting: the 1 at A2 rules out B2, A3.
+          Last light: B3 needs a lamp at B3.
+          Last light: A5 needs a lamp at A4.
+          Counting: the 1 at C5 needs a lamp at D5.
+          Counting: the 1 at C3 rules out C2.
+          That would leave C2 dark.
+      5. Last light: A1 needs a lamp at B1.
+      6. Counting: the 1 at A2 needs a lamp at A3.
+      7. Last light: C4 needs a lamp at C4.
+      8. Counting: the 1 at C3 rules out C2, D3.
+      9. Counting: the 1 at C5 rules out D5.
+      10. Last light: C2 needs a lamp at D2.
+      11. Counting: the 1 at D1 rules out E1.
+      12. Last light: E1 needs a lamp at E3.
+      13. Last light: E5 needs a lamp at E5.
+      Solved.
+
+      """
+  })
+}
+
 // Returns the steps of a 6 by 5 puzzle, and checks how the run's report ends.
 fn steps_for(options: Str, report_end: Str) -> Text {
   result = run_command("--width 6 --height 5 {options} --steps /dev/stdout")
@@ -216,6 +270,35 @@ test "an expert puzzle with an extra number still needs a what-if" with scenario
       6. Counting: the 2 at D4 rules out C4, D5.
       7. Last light: B4 needs a lamp at A4.
       8. Counting: the 1 at B5 needs a lamp at C5.
+      Solved.
+
+      """
+  })
+}
+
+test "it's no failure if every extra number would lower the grade" with scenarios {
+  options = "--grade expert --seed 10 --extra-numbers 2"
+  with_tool(() => {
+    expect steps_for(options, "from seed 10, with 0 extra numbers") == """
+      Light Every Street no. 10: 6 by 5, expert
+      1. Counting: the 0 at E1 rules out D1, F1.
+      2. Counting: the 0 at C2 rules out C1, B2, C3.
+      3. Counting: the 0 at D2 rules out D3.
+      4. Counting: the 0 at E2 rules out F2, E3.
+      5. Counting: the 0 at B4 rules out B3, A4.
+      6. Blocking: a lamp at A1 would leave B2 dark.
+      7. Last light: B1 needs a lamp at B1.
+      8. Blocking: a lamp at E5 would leave the 1 at D4 short.
+      9. What if a lamp stood at A3?
+          Counting: the 1 at B5 needs a lamp at C5.
+          Counting: the 1 at D4 needs a lamp at E4.
+          That would leave F1 dark.
+      10. Last light: C3 needs a lamp at F3.
+      11. Last light: E4 needs a lamp at E4.
+      12. Counting: the 1 at D4 rules out D5.
+      13. Last light: C5 needs a lamp at C5.
+      14. Counting: the 1 at B5 rules out A5.
+      15. Last light: A2 needs a lamp at A2.
       Solved.
 
       """
@@ -515,6 +598,17 @@ test "any two outputs in one file are named, and nothing is saved or sent" with 
   })
 }
 
+test "if all three outputs are one file, it names the two pictures, whatever the options' order"
+    with scenarios {
+  with_tool(() => {
+    expect run_without_change("--width 5 --seed 3 --steps new --answer ./new --puzzle new")
+      == CommandResult {
+        exit_code: 2,
+        stderr: "light-every-street: --puzzle and --answer are one file, so nothing was saved\n",
+      }
+  })
+}
+
 test "if any of the three can't be written, it says which, and nothing is saved or sent"
     with scenarios {
   with_tool(() => {
@@ -641,6 +735,12 @@ test "it says when it finds no puzzle, or can't save one" with scenarios {
       stderr: "light-every-street: found no 3 by 3 expert puzzle in 1000 towns, so try a larger size\n",
     }
 
+    expect run_command("--width 4 --symmetry mirror --grade expert --seed 1 --steps /dev/stdout")
+      == CommandResult {
+        exit_code: 1,
+        stderr: "light-every-street: found no 4 by 4 expert puzzle in 1000 towns, so try a larger size\n",
+      }
+
     expect run_command("--width 5 --puzzle missing/p").exit_code == 3
   })
 }
@@ -688,6 +788,7 @@ test "a wrong option is reported first, then an output, and last that there's no
     with scenarios {
   (options, exit_code, problem) = each(
     ("--puzzle missing/p.svg --height 2", 2, "--height must be 3 to 100"),
+    ("--puzzle missing/p.svg --height 5 --symmetry quarter-turn", 2, "needs a square town"),
     ("--puzzle missing/p.svg", 3, "missing/p.svg"),
     ("--puzzle p.svg --answer a.svg", 1, "found no 3 by 3 hard puzzle"),
   )
