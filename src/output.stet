@@ -7,6 +7,8 @@ import system
 import unix { FileControl, FileInfo }
 import ./signals
 
+part output/refusal
+
 pub table Part | noun: Str {
   puzzle       | "picture"
   answer       | "picture"
@@ -16,7 +18,15 @@ pub table Part | noun: Str {
 pub data Output { part: Part, path: Path, contents: Text }
 
 pub data SameFile { first: Part, second: Part }
-pub data Unwritable { part: Part, problem: Text }
+
+// Returns the number of the descriptor that the output's name spells, as /dev/fd/3 does.
+fn Output.descriptor(self) -> Int? {
+  name = @path.display()
+  if name == "/dev/stdout" { stdout } else { name.strip_prefix("/dev/fd/")?.to_int() }
+}
+
+const stdout = 1
+const first_extra_descriptor = 3
 
 // Abandons a write that was begun only to see whether it works.
 type Rehearsed {}
@@ -78,30 +88,6 @@ fn rehearse(outputs: [Output]) -> (List<Output>, List<Output>) {
   }
 
   (streams, files)
-}
-
-// An io.Error's path is only for show, so this records which output it was about.
-fn Output.attempt<T, E>(self, action: fn() -> T fails E | io.Error) -> T {
-  action() catch io.Error(error) {
-    fail Unwritable { part: @part, problem: explain(@path, error) }
-  }
-}
-
-// Words a failure. The library's reason for refusing /dev/fd/3 or higher can be a false one.
-fn explain(path: Path, error: io.Error) -> Text {
-  name = path.display()
-  is_extra_descriptor = name.strip_prefix("/dev/fd/")?.to_int() is some(number) and number >= 3
-  if not is_extra_descriptor { return "{error}" }
-
-  stat = (io.stat(path) catch _ { none }) else return "{error}"
-  may_write = FileInfo.check_access(path, :write) is :done
-  match stat.kind {
-    :file if stat.size > 0 and may_write and error.reason == :denied =>
-      "\"{name}\": the file isn't empty, but /dev/stdout can collect several runs"
-    // The user didn't open it, so the runtime took its number for one of its own.
-    :unknown => "{io.error(path, :missing)}"
-    else => "{error}"
-  }
 }
 
 fn Output.stat(self) -> io.Stat? { @attempt(() => io.stat(@path)) }
@@ -192,7 +178,7 @@ fn save_after<E>(file: Output, prerequisite: fn() fails E | io.Error) {
 
 fn send(stream: Output) {
   // save_or_print would end the program without a word if standard output had lost its reader.
-  if stream.path.display() is "/dev/stdout" | "/dev/fd/1" {
+  if stream.descriptor() == stdout {
     io.write_stdout(stream.contents)
   } else {
     io.save_or_print(stream.path, add => add(stream.contents))
