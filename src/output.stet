@@ -7,7 +7,7 @@ import system
 import unix { FileControl, FileInfo }
 import ./signals
 
-part output/refusal
+part output/refusal, output/replacing
 
 pub table Part | noun: Str {
   puzzle       | "picture"
@@ -51,21 +51,17 @@ pub fn write_together(outputs: [Output]) {
   for stream in streams { stream.attempt(() => send(stream)) }
 
   // A rename can be refused even now, as it is for a file that's mounted by itself.
-  originals = files.map(file => file.attempt(() => contents_of(file.path)))
-  signals.hold(() => restore_on_failure(files, originals, () => replace_files(files)))
+  originals = files.map(file => Original.of(file))
+  signals.hold(() => restore_on_failure(originals, () => replace_files(files)))
 
   // The files are all new by now, so a signal needn't wait for these syncs.
-  restore_on_failure(files, originals, () => sync_folders(files))
+  restore_on_failure(originals, () => sync_folders(files))
 }
 
-fn restore_on_failure<E>(
-  files: [Output],
-  originals: [Contents],
-  change: fn() fails E | Unwritable,
-) {
+fn restore_on_failure<E>(originals: [Original], change: fn() fails E | Unwritable) {
   change() catch e {
     signals.hold(() => {
-      for at, file in files { file.attempt(() => restore(file.path, originals[at])) }
+      for original in originals { original.file.attempt(() => original.restore()) }
     })
 
     fail e
@@ -110,10 +106,11 @@ fn compare_new_files(files: [Output]) {
   new_files = files.filter(file => file.stat() is none)
   for at in 0..new_files.size - 1 {
     file = new_files[at]
-    signals.hold(() => restore_on_failure([file], [:missing], () => file.attempt(() => {
+    original = Original { file, contents: :missing }
+    signals.hold(() => restore_on_failure([original], () => file.attempt(() => {
       save_after(file, () => {})
       if shared_file(new_files) is some(same) { fail same }
-      restore(file.path, :missing)
+      original.restore()
     })))
   }
 }
@@ -166,60 +163,11 @@ fn rehearse_save(output: Output) -> Bool {
   true
 }
 
-// Writes a draft beside the file, calls `prerequisite`, and replaces the file if that succeeds.
-// It doesn't sync the folder.
-fn save_after<E>(file: Output, prerequisite: fn() fails E | io.Error) {
-  file_changes.save_by_writer(file.path, durable: false, draft => {
-    draft.add(file.contents)
-    draft.sync()
-    prerequisite()
-  })
-}
-
 fn send(stream: Output) {
   // save_or_print would end the program without a word if standard output had lost its reader.
   if stream.descriptor() == stdout {
     io.write_stdout(stream.contents)
   } else {
     io.save_or_print(stream.path, add => add(stream.contents))
-  }
-}
-
-// Every draft is on the disk before the first of them replaces its file.
-fn replace_files(files: [Output]) fails Unwritable | SameFile {
-  [file, ..] = files else return
-  file.attempt(() => save_after(file, () => {
-    replace_files(files[1..])
-
-    // A new file's names can't be compared until it exists.
-    if shared_file(files) is some(same) { fail same }
-  }))
-}
-
-fn sync_folders(files: [Output]) {
-  for file in files {
-    file.attempt(() => io.sync_parent(file_details.resolve_link(file.path)))
-  }
-}
-
-type Contents = missing | unreadable | bytes(List<u8>)
-
-fn contents_of(path: Path) -> Contents {
-  Contents.bytes(io.read(path)) catch e {
-    match e.reason {
-      :missing => Contents.missing
-      :denied => Contents.unreadable  // It may still be writable.
-      else => fail e
-    }
-  }
-}
-
-fn restore(path: Path, original: Contents) {
-  if contents_of(path) == original { return }
-
-  match original {
-    :missing => io.remove(file_details.resolve_link(path))  // A link stays, as it did in the save.
-    :unreadable => {}
-    :bytes(bytes) => io.save(path, bytes)
   }
 }
