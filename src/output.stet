@@ -7,7 +7,7 @@ import system
 import unix { FileControl, FileInfo }
 import ./signals
 
-part output/refusal, output/replacing
+part output/refusal, output/replacing, output/trial
 
 pub table Part | noun: Str {
   puzzle       | "picture"
@@ -27,9 +27,6 @@ fn Output.descriptor(self) -> Int? {
 
 const stdout = 1
 const first_extra_descriptor = 3
-
-// Abandons a write that was begun only to see whether it works.
-type Rehearsed {}
 
 // Fails if it can already be seen that these outputs can't be written. It leaves no file changed,
 // and opens no pipe.
@@ -73,11 +70,10 @@ fn rehearse(outputs: [Output]) -> (List<Output>, List<Output>) {
   shared = shared_file(outputs)
   var streams = List<Output>(), files = List<Output>()
   for output in outputs {
-    output.attempt(() => signals.hold(() => {
-      check_replaceable(output.path)
-      check_opens(output.path)
-      if rehearse_save(output) { files.push(output) } else { streams.push(output) }
-    }))
+    match output.attempt(() => signals.hold(() => output.try_writing())) {
+      :stream => streams.push(output)
+      :file => files.push(output)
+    }
 
     // This comes after the first name's trial, so that a folder named twice is called a folder.
     if shared is some(same) and same.first == output.part { fail same }
@@ -113,54 +109,6 @@ fn compare_new_files(files: [Output]) {
       original.restore()
     })))
   }
-}
-
-// Fails for a file that may be written but not replaced, such as a colleague's in a folder of mode
-// 1777. That depends on privileges as well as owners, so this asks the system. Removing the name as
-// a folder can't work on a file, but it's first put to the same test as a rename over it.
-fn check_replaceable(path: Path) {
-  if named_kind(path) != :file { return }
-
-  file = file_details.resolve_link(path)
-  (some(name), :ok(folder)) = (file.name(), FileInfo.open_parent(file, :manage)) else return
-
-  // Other failures are left to the rest of the trial. EACCES may only be a sandbox's ban on rmdir.
-  if FileControl.remove_folder_in(folder, name.bytes) is :failed(:denied)
-      and FileInfo.take_cause(:denied)?.name() == "EPERM" {
-    _ = io.open_to_write(file, create: false, durable: false)  // There may be a plainer reason.
-    note = "it's writable, but its replacement couldn't be created in the same folder"
-    fail io.Error { path: "{file} ({note})", reason: :denied }
-  }
-}
-
-// Fails as a write to this path would. A pipe isn't opened, since closing it would end its
-// reader's input.
-fn check_opens(path: Path) {
-  kind = io.stat(path)?.kind catch _ { none }  // The write below explains this failure better.
-  if kind != :pipe {
-    io.save_or_print(path, _ => { fail Rehearsed {} }) catch Rehearsed(_) {}
-  } else if named_kind(path) == :pipe and FileInfo.check_access(path, :write) is :failed(reason) {
-    fail io.error(path, reason)
-  }
-}
-
-// What the name leads to, or none if it can't be followed. A descriptor counts as just a link,
-// since the permissions of what it leads to needn't apply.
-fn named_kind(path: Path) -> system.FileKind? {
-  file_details.metadata(file_details.resolve_link(path), follow: false)?.kind catch _ { none }
-}
-
-// Takes a save as far as it can go without replacing the file. Returns false for a stream: a pipe,
-// a device or an open descriptor, which can be opened but not replaced.
-fn rehearse_save(output: Output) -> Bool {
-  {
-    _ = file_details.resolve_link(output.path)  // This quietly refuses a link to a descriptor.
-    save_after(output, () => { fail Rehearsed {} }) catch Rehearsed(_) {}
-  } catch io.Error { reason: :denied | :invalid | :not_file, .. } {
-    return false
-  }
-
-  true
 }
 
 fn send(stream: Output) {
