@@ -61,7 +61,7 @@ fn write_outputs(options: Options, made: Puzzle, seed: u64) {
   if outputs.is_empty() {
     io.save_or_print(none, add => add(picture.document([puzzle_page, answer_page])))
   } else {
-    output.write_together(outputs)
+    output.save_all(outputs)
   }
 }
 
@@ -97,7 +97,7 @@ fn main() -> u8 {
   claim before maker.make(asked) { 3 <= asked.width <= 100 and 3 <= asked.height <= 100 }
 
   // No search starts until the outputs have been tried.
-  claim before maker.make(_) { output.check returned _ }
+  claim before maker.make(_) { output.try_all returned _ }
 
   // Whatever the extra numbers are, the outputs show a puzzle of the grade that was asked for.
   claim before write_outputs(asked, shown, _) { shown.grade == asked.grade }
@@ -122,7 +122,7 @@ fn main() -> u8 {
 }
 
 fn run(options: Options, request: Request) -> u8 {
-  output.check(named_outputs(options, _ => ""))
+  output.try_all(named_outputs(options, _ => ""))
 
   kind = "{request.width} by {request.height} {request.grade.name} puzzle"
   made = maker.make(request)

@@ -7,7 +7,7 @@ fn save_to(paths: [Path]) -> u8 {
     Output { part: Part.all[at], path: paths[at], contents: "new" }
   })
 
-  write_together(outputs) catch e {
+  save_all(outputs) catch e {
     return if e is SameFile(_) { 2 } else { 3 }
   }
 

@@ -16,9 +16,7 @@ fn replace_files(files: [Output]) fails Unwritable | SameFile {
   [file, ..] = files else return
   file.attempt(() => save_after(file, () => {
     replace_files(files[1..])
-
-    // A new file's names can't be compared until it exists.
-    if shared_file(files) is some(same) { fail same }
+    refuse_same_file(files)  // The later files all exist by now.
   }))
 }
 
@@ -39,13 +37,15 @@ fn Original.of(file: Output) -> Original {
 
 fn Original.restore(self) {
   path = @file.path
-  if contents_of(path) == @contents { return }
+  @file.attempt(() => {
+    if contents_of(path) == @contents { return }
 
-  match @contents {
-    :missing => io.remove(file_details.resolve_link(path))  // A link stays, as it did in the save.
-    :unreadable => {}
-    :bytes(bytes) => io.save(path, bytes)
-  }
+    match @contents {
+      :missing => io.remove(file_details.resolve_link(path))  // A link stays, as in the save.
+      :unreadable => {}
+      :bytes(bytes) => io.save(path, bytes)
+    }
+  })
 }
 
 fn contents_of(path: Path) -> Contents {
