@@ -1,13 +1,12 @@
-import ./maker { Request }
+import ./maker { made }
 import ./model { Model }
-import ./sketch { sketch_of, town_of }
+import ./sketch { puzzle_of, sketch_of }
 import ./solver { Grade }
 import ./symmetry { Symmetry }
 import ./wording
 
 fn filled_sketch(sketch: Str, limit: Size) -> Text {
-  given = Puzzle.of(town_of(sketch)) else panic("this town has one answer")
-  filled = put_back(given, limit).puzzle
+  filled = put_back(puzzle_of(sketch), limit).puzzle
   sketch_of(filled.town, filled.lamps)
 }
 
@@ -34,11 +33,6 @@ test "if every number would lower the grade, none is put back" {
   expect filled_sketch(expert, 1) == expert
 }
 
-fn made(grade: Grade, symmetry: Symmetry, seed: u64) -> Puzzle {
-  maker.make(Request { width: 6, height: 6, symmetry, grade, seed })
-    else panic("there are such puzzles")
-}
-
 type Limit = Int where 0 <= it <= 8
 
 test "any seed gets the model's numbers, and the model's steps for them" (
@@ -48,7 +42,7 @@ test "any seed gets the model's numbers, and the model's steps for them" (
   limit: Limit,
 ) {
   set_time_limit(120s)
-  plain = made(grade, symmetry, seed)
+  plain = made(6, 6, grade, seed, symmetry)
   before = sketch_of(plain.town, plain.lamps)
   model = Model(before).with_extra_numbers(limit)
   filled = put_back(plain, limit)
@@ -59,7 +53,7 @@ test "any seed gets the model's numbers, and the model's steps for them" (
 
 test "no building stays blank unless its number would make the puzzle easier" {
   grade = each(Grade.all)
-  filled = put_back(made(grade, :half_turn, u64(each(0..10))), 10_000).puzzle
+  filled = put_back(made(6, 6, grade, u64(each(0..10))), 10_000).puzzle
   sketch = sketch_of(filled.town, filled.lamps)
   expect Model(sketch).kinds_needed() == Int(grade) + 1
   for building in blanks_by_number(filled) {

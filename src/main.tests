@@ -7,27 +7,35 @@ import server/scenarios {
 }
 import ./board { boards_in }
 import ./drawing { Drawing }
+import ./maker { made }
 import ./model { Model }
-import ./sketch { town_of }
+import ./sketch { puzzle_of }
 
 fn with_tool(scene: fn()) { scenarios.run(main, autostart: false, scene) }
 
-fn pages_for(request: Request, has_labels: Bool = false) -> [picture.Page; 2] {
-  made = maker.make(request) else panic("there are such puzzles")
+fn pages_of(shown: Puzzle, seed: u64, has_labels: Bool = false) -> [picture.Page; 2] {
   [
-    picture.puzzle_page(made.town, made.grade, request.seed, has_labels),
-    picture.answer_page(made, request.seed, has_labels),
+    picture.puzzle_page(shown.town, shown.grade, seed, has_labels),
+    picture.answer_page(shown, seed, has_labels),
   ]
 }
 
-const small = Request { width: 5, height: 5, symmetry: :half_turn, grade: :medium, seed: 3 }
+// Returns the puzzle's picture, the answer's and the steps for `--width 5 --seed 3`.
+fn small_outputs(has_labels: Bool) -> [Text; 3] {
+  small = made(5, 5, :medium, 3)
+  [puzzle_page, answer_page] = pages_of(small, 3, has_labels)
+  [
+    picture.document([puzzle_page]),
+    picture.document([answer_page]),
+    wording.worked_solution(small, 3),
+  ]
+}
 
 test "it prints the requested puzzle beside its answer" with scenarios {
-  request = Request { width: 6, height: 5, symmetry: :mirror, grade: :hard, seed: 9 }
   with_tool(() => {
     expect run_command("--width 6 --height 5 --symmetry mirror --grade hard --seed 9")
       == CommandResult {
-        stdout: picture.document(pages_for(request)),
+        stdout: picture.document(pages_of(made(6, 5, :hard, 9, :mirror), 9)),
         stderr: "light-every-street: made one 6 by 5 hard puzzle (blocking) from seed 9\n",
       }
   })
@@ -41,7 +49,7 @@ test "each symmetry's name gives that symmetry" with scenarios {
   )
   with_tool(() => {
     expect run_command("--width 5 --seed 3 --symmetry {name}").stdout
-      == picture.document(pages_for(Request { ..small, symmetry }))
+      == picture.document(pages_of(made(5, 5, :medium, 3, symmetry), 3))
   })
 }
 
@@ -76,13 +84,13 @@ test "the seed that it reports makes the same puzzle again" with scenarios {
 }
 
 test "it saves each picture that's named, and prints neither" with scenarios {
-  [puzzle_page, answer_page] = pages_for(small)
+  [puzzle, answer, _] = small_outputs(has_labels: false)
   with_tool(() => {
     expect run_command("--width 5 --seed 3 --puzzle p --answer a").stdout == ""
     expect run_command("--width 5 --seed 3 --puzzle p2").stdout == ""
     expect run_command("--width 5 --seed 3 --answer a2").stdout == ""
-    expect read_file("p") == picture.document([puzzle_page]) and read_file("p2") == read_file("p")
-    expect read_file("a") == picture.document([answer_page]) and read_file("a2") == read_file("a")
+    expect read_file("p") == puzzle and read_file("p2") == read_file("p")
+    expect read_file("a") == answer and read_file("a2") == read_file("a")
   })
 }
 
@@ -90,7 +98,7 @@ test "with the steps alone, it prints no picture, and reports as it does without
     with scenarios {
   with_tool(() => {
     report = run_command("--width 5 --seed 3").stderr
-    steps = small_outputs(true)[2]
+    steps = small_outputs(has_labels: true)[2]
     expect run_command("--width 5 --seed 3 --steps s") == CommandResult { stderr: report }
     expect read_file("s") == steps
     expect run_command("--width 5 --seed 3 --steps /dev/stdout")
@@ -343,7 +351,7 @@ test "with 0 extra numbers, the steps and the report are as before" with scenari
 
 test "both pictures show the extra numbers, drawn like any other" with scenarios {
   sketch = ".#..*. ..*12* .*20.. *21.*. ..*.#."
-  expected = Puzzle.of(town_of(sketch)) else panic("this town has one answer")
+  expected = puzzle_of(sketch)
   pages = [picture.puzzle_page(expected.town, :medium, 14), picture.answer_page(expected, 14)]
   command = "--width 6 --height 5 --seed 14 --extra-numbers 2"
   with_tool(() => {
@@ -410,17 +418,6 @@ test "the help describes the extra numbers" with scenarios {
 }
 
 fn all_files() -> Map<Text, List<u8>> { main_host().edit_disk(disk => disk.files) }
-
-// Returns the small puzzle's picture, its answer's and its steps.
-fn small_outputs(has_labels: Bool) -> [Text; 3] {
-  [puzzle_page, answer_page] = pages_for(small, has_labels)
-  made = maker.make(small) else panic("there are such puzzles")
-  [
-    picture.document([puzzle_page]),
-    picture.document([answer_page]),
-    wording.worked_solution(made, small.seed),
-  ]
-}
 
 // Checks that a run either saves every output that's named, or fails and changes no file at all.
 fn save_all_or_none(
@@ -533,13 +530,11 @@ test "with the steps too, whichever call fails, it saves every output or none" w
 }
 
 test "if the disk hasn't room for both pictures, it saves neither" with scenarios {
-  [puzzle_page, answer_page] = pages_for(small)
-  puzzle_size = picture.document([puzzle_page]).size
-  answer_size = picture.document([answer_page]).size
+  [puzzle, answer, _] = small_outputs(has_labels: false)
   with_tool(() => {
     write_file("old_p", "")
     write_file("old_a", "")
-    room = each(0, puzzle_size, answer_size, puzzle_size + answer_size - 1)
+    room = each(0, puzzle.size, answer.size, puzzle.size + answer.size - 1)
     main_host().edit_disk(disk => { disk.free_bytes = room })
     result = save_all_or_none(each("p", "old_p"), each("a", "old_a"))
     expect result.exit_code == 3 and result.stderr.contains("the disk is full")
@@ -858,7 +853,7 @@ fn stop_save(
 ) -> Bool {
   all_old = all_files()
   var all_new = copy all_old
-  contents = small_outputs(true)
+  contents = small_outputs(has_labels: true)
   for at, name in ["p", "a", "s"] { all_new[name] = copy contents[at].bytes }
 
   scenarios.set_disk_fault(:slow(tick), optional: true)

@@ -1,16 +1,20 @@
 import ./model { Model }
 import ./sketch { sketch_of }
 
-fn made(request: Request) -> Puzzle { make(request) else panic("there are such puzzles") }
-
-fn square_request(side: Side, grade: Grade, seed: u64) -> Request {
-  Request { width: side, height: side, symmetry: :half_turn, grade, seed }
+// Makes a puzzle for any module's tests.
+pub fn made(
+  width: Side,
+  height: Side,
+  grade: Grade,
+  seed: u64,
+  symmetry: Symmetry = :half_turn,
+) -> Puzzle {
+  make(Request { width, height, symmetry, grade, seed }) else panic("there are such puzzles")
 }
 
 test "by the model, a puzzle has just its one answer, and needs just the requested steps" {
   grade = each(Grade.all)
-  puzzle =
-    made(Request { ..square_request(5, grade, u64(each(0..4))), symmetry: each(Symmetry.all) })
+  puzzle = made(5, 5, grade, u64(each(0..4)), each(Symmetry.all))
   model = Model(sketch_of(puzzle.town, Set()))
   spots = puzzle.town.squares.spots()
   answers = model.answers().map(lamps => Set.of(lamps.map(lamp => spots[lamp])))
@@ -23,7 +27,7 @@ test "by the model, a puzzle has just its one answer, and needs just the request
 
 test "any seed gives a puzzle of the requested kind" (seed: u64, grade: Grade, symmetry: Symmetry) {
   height = if symmetry is :quarter_turn { 7 } else { 5 }
-  puzzle = made(Request { width: 7, height, symmetry, grade, seed })
+  puzzle = made(7, height, grade, seed, symmetry)
   expect puzzle.grade == grade and symmetry.check(puzzle.town)
   expect puzzle.town.squares.width == 7 and puzzle.town.squares.height == height
   expect layout.are_streets_connected(puzzle.town) and not layout.has_solid_block(puzzle.town)
@@ -31,7 +35,7 @@ test "any seed gives a puzzle of the requested kind" (seed: u64, grade: Grade, s
 
 // A puzzle has no number to spare, so it takes longer chains of steps than a random town does.
 test "by the model, any seed's puzzle needs just the requested steps" (seed: u64, grade: Grade) {
-  puzzle = made(Request { ..square_request(7, grade, seed), height: 6 })
+  puzzle = made(7, 6, grade, seed)
   model = Model(sketch_of(puzzle.town, Set()))
   spots = puzzle.town.squares.spots()
   for tried in Grade.all {
@@ -43,13 +47,12 @@ test "by the model, any seed's puzzle needs just the requested steps" (seed: u64
 
 // With even sides, every building has as many matches as every other, so a move keeps their count.
 test "22% of a finished town's squares are buildings" {
-  expect made(square_request(10, each(Grade.all), 1)).town.buildings().size == 22
-  large = made(Request { ..square_request(20, :easy, 1), symmetry: each(Symmetry.all) })
-  expect large.town.buildings().size == 88
+  expect made(10, 10, each(Grade.all), 1).town.buildings().size == 22
+  expect made(20, 20, :easy, 1, each(Symmetry.all)).town.buildings().size == 88
 }
 
 test "no number can be spared" {
-  puzzle = made(square_request(8, each(Grade.all), 1))
+  puzzle = made(8, 8, each(Grade.all), 1)
   for building in puzzle.town.buildings() {
     if puzzle.town.number_at(building) is none { continue }
     var sparser = copy puzzle.town
@@ -59,12 +62,12 @@ test "no number can be spared" {
 }
 
 test "a seed repeats its puzzle, and another seed gives another" {
-  sketches = [u64(1), 1, 2].map(seed => sketch_of(made(square_request(7, :hard, seed)).town, Set()))
+  sketches = [u64(1), 1, 2].map(seed => sketch_of(made(7, 7, :hard, seed).town, Set()))
   expect sketches[0] == sketches[1] and sketches[0] != sketches[2]
 }
 
 fn sketch_made(width: Side, height: Side, symmetry: Symmetry, grade: Grade, seed: u64) -> Text {
-  puzzle = made(Request { width, height, symmetry, grade, seed })
+  puzzle = made(width, height, grade, seed, symmetry)
   sketch_of(puzzle.town, puzzle.lamps)
 }
 
@@ -89,7 +92,8 @@ test sketch_made {
 }
 
 test "it gives up on a town that's too small for the grade" {
-  expect make(square_request(3, :expert, 1)) is none
+  expect make(Request { width: 3, height: 3, symmetry: :half_turn, grade: :expert, seed: 1 })
+    is none
 }
 
 test "the smallest towns give a puzzle of every grade, apart from those that README.md lists" {

@@ -1,7 +1,7 @@
 import ./board { Board, boards_in }
 import ./drawing { Bounds, Drawing, Ink, Shape }
-import ./maker { Request }
-import ./sketch { lamps_of, sketch_of, town_of }
+import ./maker { made }
+import ./sketch { puzzle_of, sketch_of, town_of }
 
 const example = "..*2* *.... 3*... *2.*#"
 
@@ -41,10 +41,8 @@ test "the puzzle's page shows the town, the grade and the seed, and no lamps" {
   expect not svg.contains("#lamp") and not svg.contains("#beam")
 }
 
-fn example_puzzle() -> Puzzle { Puzzle.of(town_of(example)) else panic("it has one answer") }
-
 test "the answer's page shows the same town with its lamps" {
-  svg = document([answer_page(example_puzzle(), 7)])
+  svg = document([answer_page(puzzle_of(example), 7)])
   lamps = Set.of(elements(svg, "<use href=\"#lamp").map(lamp => spot_of(lamp)))
   expect sketch_of(town_in(svg), lamps) == example
   expect svg.contains(">The answer has 6 lamps.<") and svg.contains("“last light”")
@@ -61,7 +59,7 @@ test "a lamp's beams end at the nearest building or edge" {
 }
 
 test "two pages stand side by side" {
-  page = answer_page(example_puzzle(), 7)
+  page = answer_page(puzzle_of(example), 7)
   svg = document([page, page])
   expect attribute(svg, "width") == 2 * page.width and attribute(svg, "height") == page.height
   expect svg.contains("<g transform=\"translate({page.width} 0)\">")
@@ -72,8 +70,7 @@ test "two pages stand side by side" {
 fn each_puzzle() -> Puzzle {
   (width, height, grade) =
     each((3, 3, Grade.easy), (14, 4, Grade.medium), (5, 12, Grade.hard), (9, 9, Grade.expert))
-  maker.make(Request { width, height, symmetry: :half_turn, grade, seed: u64(each(0..2)) })
-    else panic("there are such puzzles")
+  made(width, height, grade, u64(each(0..2)))
 }
 
 const longest_seed = u64.max_value()
@@ -284,8 +281,7 @@ fn room_for(label: Shape) -> Bounds {
 
 test "each column and row has its label, which is large and touches nothing else" {
   (width, height) = each((3, 3), (7, 4), (8, 4), (100, 3), (3, 100))
-  puzzle = maker.make(Request { width, height, symmetry: :half_turn, grade: :easy, seed: 1 })
-    else panic("there are such puzzles")
+  puzzle = made(width, height, :easy, 1)
   page = if each(false, true) { answer_drawing(puzzle, true) } else { puzzle_drawing(puzzle, true) }
   frame = board_of(page).frame
   labels = page.shapes.filter(

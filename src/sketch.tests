@@ -2,6 +2,7 @@
 // for a street with a lamp, `#` for a building, or a digit for a numbered building.
 import random
 import ./grid { Spot }
+import ./puzzle { Puzzle }
 import ./town { Town }
 
 pub fn town_of(sketch: Str) -> Town {
@@ -17,6 +18,10 @@ pub fn town_of(sketch: Str) -> Town {
   }
 
   result
+}
+
+pub fn puzzle_of(sketch: Str) -> Puzzle {
+  Puzzle.of(town_of(sketch)) else panic("this town has one answer")
 }
 
 pub fn lamps_of(sketch: Str) -> Set<Spot> {

@@ -1,4 +1,4 @@
-import ./maker { Request }
+import ./maker { made }
 import ./model { Model }
 import ./sketch { sketch_of }
 import ./solver { Grade }
@@ -12,11 +12,6 @@ test column_name {
   52  => "BA"
   99  => "CV"
   702 => "AAA"
-}
-
-fn made(width: grid.Side, height: grid.Side, grade: Grade, seed: u64) -> Puzzle {
-  maker.make(Request { width, height, symmetry: :half_turn, grade, seed })
-    else panic("there are such puzzles")
 }
 
 test "counting steps come in reading order, and list their squares in it" {
