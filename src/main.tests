@@ -400,13 +400,11 @@ test "any other count of extra numbers is refused, and nothing is saved" with sc
     ("", "needs a value after it: N"),
   )
   with_tool(() => {
-    before = all_files()
-    expect run_command("--width 6 --seed 1 --puzzle p --extra-numbers {count}") == CommandResult {
-      exit_code: 2,
-      stderr: "light-every-street: --extra-numbers {problem} (see --help)\n",
-    }
-
-    expect all_files() == before
+    expect run_without_change("--width 6 --seed 1 --puzzle p --extra-numbers {count}")
+      == CommandResult {
+        exit_code: 2,
+        stderr: "light-every-street: --extra-numbers {problem} (see --help)\n",
+      }
   })
 }
 
@@ -417,32 +415,52 @@ test "the help describes the extra numbers" with scenarios {
   })
 }
 
-fn all_files() -> Map<Text, List<u8>> { main_host().edit_disk(disk => disk.files) }
+type Files = Map<Text, List<u8>>
 
-// Checks that a run either saves every output that's named, or fails and changes no file at all.
-fn save_all_or_none(
-  puzzle: Str?,
-  answer: Str?,
-  steps: Str? = none,
-  may_leave_draft: Bool = false,
-) -> CommandResult {
-  before = all_files()
-  var command = "--width 5 --seed 3", saved = copy before
-  contents = small_outputs(steps is not none)
+fn all_files() -> Files { main_host().edit_disk(disk => disk.files) }
+
+// A command that's about to run, and the whole disk as it is now and as a success should leave it.
+data Run { arguments: Text, all_old: Files, all_new: Files }
+
+type Ending = exited(Int) | stopped
+
+fn Run.check_files(self, ending: Ending, may_leave_draft: Bool = false) {
+  var left = all_files()
+  if may_leave_draft { left.retain((name, _) => not file_trees.is_unfinished(name)) }
+
+  match ending {
+    :exited(0) => expect left == @all_new
+    :exited(_) => expect left == @all_old
+    :stopped => expect left == @all_old or left == @all_new
+  }
+}
+
+// Runs the command to its end, and checks the files that it leaves.
+fn Run.finish(self, may_leave_draft: Bool = false) -> CommandResult {
+  result = run_command(@arguments)
+  @check_files(:exited(result.exit_code), may_leave_draft)
+  result
+}
+
+fn run_without_change(arguments: Str) -> CommandResult {
+  Run { arguments, all_old: all_files(), all_new: all_files() }.finish()
+}
+
+fn small_save(puzzle: Str?, answer: Str?, steps: Str?) -> Run {
+  var save = Run { arguments: "--width 5 --seed 3", all_old: all_files(), all_new: all_files() }
+  contents = small_outputs(has_labels: steps is not none)
   for at, (option, name) in [("puzzle", puzzle), ("answer", answer), ("steps", steps)] {
     file = name else continue
-    command.add(" --{option} {file}")
-    saved[file] = copy contents[at].bytes
+    save.arguments.add(" --{option} {file}")
+    save.all_new[file] = copy contents[at].bytes
   }
 
-  result = run_command(command)
-  var after = all_files()
-  if may_leave_draft {
-    after.retain((name, _) => not file_trees.is_unfinished(name))
-  }
+  save
+}
 
-  expect after == if result.exit_code == 0 { saved } else { before }
-  result
+// Checks that a run either saves every output that's named, or fails and changes no file at all.
+fn save_all_or_none(puzzle: Str?, answer: Str?, steps: Str? = none) -> CommandResult {
+  small_save(puzzle, answer, steps).finish()
 }
 
 // Tries old files and new ones, in pairs and alone.
@@ -481,7 +499,7 @@ test "whichever call to the disk fails, even a read, it saves every picture or n
     (puzzle, answer) = each_choice_of_files()
     calls_that_work = each(0..=260)
     main_host().edit_disk(disk => { disk.failing_calls = [calls_that_work] })
-    expect save_all_or_none(puzzle, answer, may_leave_draft: true).exit_code is 0 | 3
+    expect small_save(puzzle, answer, none).finish(may_leave_draft: true).exit_code is 0 | 3
     if calls_that_work == 260 {
       expect main_host().edit_disk(disk => disk.failing_calls.size) == 1
     }
@@ -521,7 +539,7 @@ test "with the steps too, whichever call fails, it saves every output or none" w
     write_file("old_a", "old answer")
     calls_that_work = each(0..=450)
     main_host().edit_disk(disk => { disk.failing_calls = [calls_that_work] })
-    result = save_all_or_none("p", each("a", "old_a"), "s", may_leave_draft: true)
+    result = small_save("p", each("a", "old_a"), "s").finish(may_leave_draft: true)
     expect result.exit_code is 0 | 3
     if calls_that_work == 450 {
       expect main_host().edit_disk(disk => disk.failing_calls.size) == 1
@@ -740,14 +758,6 @@ test "it says when it finds no puzzle, or can't save one" with scenarios {
   })
 }
 
-// Returns a run's result, and checks that it changed no file.
-fn run_without_change(arguments: Str) -> CommandResult {
-  before = all_files()
-  result = run_command(arguments)
-  expect all_files() == before
-  result
-}
-
 // A search for this town would outlast the test's time limit.
 test "an output that can't be saved is refused before the search" with scenarios {
   (outputs, exit_code, problem) = each(
@@ -851,26 +861,17 @@ fn stop_save(
   time_to_end: Duration,
   may_leave_draft: Bool = false,
 ) -> Bool {
-  all_old = all_files()
-  var all_new = copy all_old
-  contents = small_outputs(has_labels: true)
-  for at, name in ["p", "a", "s"] { all_new[name] = copy contents[at].bytes }
-
+  save = small_save("p", "a", "s")
   scenarios.set_disk_fault(:slow(tick), optional: true)
-  process = scenarios.start_command("--width 5 --seed 3 --puzzle p --answer a --steps s")
+  process = scenarios.start_command(save.arguments)
   if process.wait_for_exit(tick * ticks + tick / 2) is some(exit_code) {
-    expect all_files() == if exit_code == 0 { all_new } else { all_old }
+    save.check_files(:exited(exit_code))
     return false
   }
 
   process.signal(signal)
   expect process.wait_for_exit(time_to_end) == Int(signal.exit_code())
-  var after = all_files()
-  if may_leave_draft {
-    after.retain((name, _) => not file_trees.is_unfinished(name))
-  }
-
-  expect after == all_old or after == all_new
+  save.check_files(:stopped, may_leave_draft)
   true
 }
 
