@@ -31,6 +31,10 @@ fn small_outputs(has_labels: Bool) -> [Text; 3] {
   ]
 }
 
+// Thousands of runs compare with these, so they're worked out just once.
+const small_plain = small_outputs(has_labels: false)
+const small_labeled = small_outputs(has_labels: true)
+
 test "it prints the requested puzzle beside its answer" with scenarios {
   with_tool(() => {
     expect run_command("--width 6 --height 5 --symmetry mirror --grade hard --seed 9")
@@ -84,7 +88,7 @@ test "the seed that it reports makes the same puzzle again" with scenarios {
 }
 
 test "it saves each picture that's named, and prints neither" with scenarios {
-  [puzzle, answer, _] = small_outputs(has_labels: false)
+  [puzzle, answer, _] = small_plain
   with_tool(() => {
     expect run_command("--width 5 --seed 3 --puzzle p --answer a").stdout == ""
     expect run_command("--width 5 --seed 3 --puzzle p2").stdout == ""
@@ -98,7 +102,7 @@ test "with the steps alone, it prints no picture, and reports as it does without
     with scenarios {
   with_tool(() => {
     report = run_command("--width 5 --seed 3").stderr
-    steps = small_outputs(has_labels: true)[2]
+    steps = small_labeled[2]
     expect run_command("--width 5 --seed 3 --steps s") == CommandResult { stderr: report }
     expect read_file("s") == steps
     expect run_command("--width 5 --seed 3 --steps /dev/stdout")
@@ -448,7 +452,7 @@ fn run_without_change(arguments: Str) -> CommandResult {
 
 fn small_save(puzzle: Str?, answer: Str?, steps: Str?) -> Run {
   var save = Run { arguments: "--width 5 --seed 3", all_old: all_files(), all_new: all_files() }
-  contents = small_outputs(has_labels: steps is not none)
+  contents = if steps is none { small_plain } else { small_labeled }
   for at, (option, name) in [("puzzle", puzzle), ("answer", answer), ("steps", steps)] {
     file = name else continue
     save.arguments.add(" --{option} {file}")
@@ -463,92 +467,58 @@ fn save_all_or_none(puzzle: Str?, answer: Str?, steps: Str? = none) -> CommandRe
   small_save(puzzle, answer, steps).finish()
 }
 
-// Tries old files and new ones, in pairs and alone.
-fn each_choice_of_files() -> (Text?, Text?) {
-  write_file("old_p", "old puzzle")
-  write_file("old_a", "old answer")
-  each<(Text?, Text?)>(
-    ("old_p", "old_a"),
-    ("old_p", "a"),
-    ("p", "old_a"),
-    ("p", "a"),
-    ("old_p", none),
-    (none, "a"),
+// A change is a write, a sync or a rename, and a call may also only open, look or read. No run
+// makes as many of them as the bound.
+table DiskOperation | bound: Int {
+  change            | 100
+  call              | 450
+}
+
+// Tries the scene with each of those operations failing in turn.
+fn with_each_failing(operation: DiskOperation, scene: fn()) {
+  count_that_work = each(0..=operation.bound)
+  main_host().edit_disk(disk => match operation {
+    :change => { disk.failing_changes = [count_that_work] }
+    :call => { disk.failing_calls = [count_that_work] }
+  })
+
+  scene()
+
+  // The last case ends before its fault, which shows that every operation was tried.
+  if count_that_work == operation.bound {
+    expect main_host().edit_disk(disk => disk.failing_changes.size + disk.failing_calls.size) == 1
+  }
+}
+
+// Tries each output in an old file, in a new one and left out.
+fn each_small_save() -> Run {
+  for name in ["old_p", "old_a", "old_s"] { write_file(name, name) }
+  small_save(
+    each<Str?>("old_p", "p", none),
+    each<Str?>("old_a", "a", none),
+    each<Str?>("old_s", "s", none),
   )
 }
 
-test "whichever write, sync or rename fails, it saves every picture or none" with scenarios {
+test "whichever write, sync or rename fails, it saves every output or none" with scenarios {
+  set_time_limit(120s)
   with_tool(() => {
-    (puzzle, answer) = each_choice_of_files()
-    changes_that_work = each(0..=50)
-    main_host().edit_disk(disk => { disk.failing_changes = [changes_that_work] })
-    expect save_all_or_none(puzzle, answer).exit_code is 0 | 3
-
-    // The last case ends before its fault, which shows that every change was tried.
-    if changes_that_work == 50 {
-      expect main_host().edit_disk(disk => disk.failing_changes.size) == 1
-    }
+    save = each_small_save()
+    with_each_failing(:change, () => { expect save.finish().exit_code is 0 | 3 })
   })
 }
 
 // If the library can't look at the hidden draft that it has just made, it doesn't remove it.
-test "whichever call to the disk fails, even a read, it saves every picture or none"
-    with scenarios {
+test "whichever call to the disk fails, even a read, it saves every output or none" with scenarios {
   set_time_limit(120s)
   with_tool(() => {
-    (puzzle, answer) = each_choice_of_files()
-    calls_that_work = each(0..=260)
-    main_host().edit_disk(disk => { disk.failing_calls = [calls_that_work] })
-    expect small_save(puzzle, answer, none).finish(may_leave_draft: true).exit_code is 0 | 3
-    if calls_that_work == 260 {
-      expect main_host().edit_disk(disk => disk.failing_calls.size) == 1
-    }
-  })
-}
-
-// Tries the steps alone, with one picture, and with both in each mix of old files and new ones.
-fn each_choice_with_steps() -> (Text?, Text?, Text) {
-  for name in ["old_p", "old_a", "old_s"] { write_file(name, name) }
-  (puzzle, answer) = each<(Text?, Text?)>(
-    (none, none),
-    (none, "a"),
-    ("old_p", "old_a"),
-    ("old_p", "a"),
-    ("p", "old_a"),
-    ("p", "a"),
-  )
-  (puzzle, answer, each("old_s", "s"))
-}
-
-test "with the steps too, whichever change fails, it saves every output or none" with scenarios {
-  set_time_limit(120s)
-  with_tool(() => {
-    (puzzle, answer, steps) = each_choice_with_steps()
-    changes_that_work = each(0..=100)
-    main_host().edit_disk(disk => { disk.failing_changes = [changes_that_work] })
-    expect save_all_or_none(puzzle, answer, steps).exit_code is 0 | 3
-    if changes_that_work == 100 {
-      expect main_host().edit_disk(disk => disk.failing_changes.size) == 1
-    }
-  })
-}
-
-test "with the steps too, whichever call fails, it saves every output or none" with scenarios {
-  set_time_limit(120s)
-  with_tool(() => {
-    write_file("old_a", "old answer")
-    calls_that_work = each(0..=450)
-    main_host().edit_disk(disk => { disk.failing_calls = [calls_that_work] })
-    result = small_save("p", each("a", "old_a"), "s").finish(may_leave_draft: true)
-    expect result.exit_code is 0 | 3
-    if calls_that_work == 450 {
-      expect main_host().edit_disk(disk => disk.failing_calls.size) == 1
-    }
+    save = each_small_save()
+    with_each_failing(:call, () => { expect save.finish(may_leave_draft: true).exit_code is 0 | 3 })
   })
 }
 
 test "if the disk hasn't room for both pictures, it saves neither" with scenarios {
-  [puzzle, answer, _] = small_outputs(has_labels: false)
+  [puzzle, answer, _] = small_plain
   with_tool(() => {
     write_file("old_p", "")
     write_file("old_a", "")
@@ -852,6 +822,7 @@ const stop_signals: List<unix.SignalKind> = [:int, :term, :hup]
 
 // How long each sync takes. No other time passes, so a signal in each tick comes between each two.
 const tick = 250ms
+const max_ticks = 25  // No run lasts as long.
 
 // Starts a save of three files, and returns false if it ends within that many ticks. Otherwise it
 // stops the run, which has to end by that signal, and leave the files all old or all new.
@@ -882,12 +853,12 @@ test "whenever it's stopped, it ends within a second, with the files all old or 
       if each(false, true) { write_file(name, "old") }
     }
 
-    ticks = each(0..=25)
+    ticks = each(0..=max_ticks)
     was_stopped = stop_save(ticks, each(stop_signals), time_to_end: 1s)
 
     // The last case outlasts the run, which shows that every moment was tried.
     if ticks == 0 { expect was_stopped }
-    if ticks == 25 { expect not was_stopped }
+    if ticks == max_ticks { expect not was_stopped }
   })
 }
 
@@ -896,14 +867,11 @@ test "a signal doesn't cut short the undoing of a failed save" with scenarios {
   set_time_limit(120s)
   with_tool(() => {
     for name in ["p", "s"] { write_file(name, "old") }
-    changes_that_work = each(0..=70)
-    main_host().edit_disk(disk => { disk.failing_changes = [changes_that_work] })
-    ticks = each(0..=20)
-    was_stopped = stop_save(ticks, :int, time_to_end: 5s, may_leave_draft: true)
-    if ticks == 20 { expect not was_stopped }
-    if ticks == 20 and changes_that_work == 70 {
-      expect main_host().edit_disk(disk => disk.failing_changes.size) == 1
-    }
+    with_each_failing(:change, () => {
+      ticks = each(0..=max_ticks)
+      was_stopped = stop_save(ticks, :int, time_to_end: 5s, may_leave_draft: true)
+      if ticks == max_ticks { expect not was_stopped }
+    })
   })
 }
 
