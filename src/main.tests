@@ -1,17 +1,16 @@
 // These tests run the real main on a simulated machine.
 import file_details
-import file_trees
-import unix
 import server/scenarios {
   CommandResult, check_all_or_nothing, main_host, read_file, run_command, write_file,
 }
 import ./board { boards_in }
+import ./command/disk { Run, run_without_change, save_all_or_none, small_save, with_each_failing }
 import ./drawing { Drawing }
 import ./maker { made }
 import ./model { Model }
 import ./sketch { puzzle_of }
 
-fn with_tool(scene: fn()) { scenarios.run(main, autostart: false, scene) }
+pub fn with_tool(scene: fn()) { scenarios.run(main, autostart: false, scene) }
 
 fn pages_of(shown: Puzzle, seed: u64, has_labels: Bool = false) -> [picture.Page; 2] {
   [
@@ -32,8 +31,8 @@ fn small_outputs(has_labels: Bool) -> [Text; 3] {
 }
 
 // Thousands of runs compare with these, so they're worked out just once.
-const small_plain = small_outputs(has_labels: false)
-const small_labeled = small_outputs(has_labels: true)
+pub const small_plain = small_outputs(has_labels: false)
+pub const small_labeled = small_outputs(has_labels: true)
 
 test "it prints the requested puzzle beside its answer" with scenarios {
   with_tool(() => {
@@ -110,7 +109,7 @@ test "with the steps alone, it prints no picture, and reports as it does without
   })
 }
 
-fn board_in(file: Str) -> Text {
+pub fn board_in(file: Str) -> Text {
   [board] = boards_in(Drawing(read_file(file) else "")) else panic("a page has one board")
   board.sketch()
 }
@@ -417,77 +416,6 @@ test "the help describes the extra numbers" with scenarios {
     help = run_command("--help").stdout
     expect help.contains("--extra-numbers N") and help.contains("(0 to 10000) (0 by default)")
   })
-}
-
-type Files = Map<Text, List<u8>>
-
-fn all_files() -> Files { main_host().edit_disk(disk => disk.files) }
-
-// A command that's about to run, and the whole disk as it is now and as a success should leave it.
-data Run { arguments: Text, all_old: Files, all_new: Files }
-
-type Ending = exited(Int) | stopped
-
-fn Run.check_files(self, ending: Ending, may_leave_draft: Bool = false) {
-  var left = all_files()
-  if may_leave_draft { left.retain((name, _) => not file_trees.is_unfinished(name)) }
-
-  match ending {
-    :exited(0) => expect left == @all_new
-    :exited(_) => expect left == @all_old
-    :stopped => expect left == @all_old or left == @all_new
-  }
-}
-
-// Runs the command to its end, and checks the files that it leaves.
-fn Run.finish(self, may_leave_draft: Bool = false) -> CommandResult {
-  result = run_command(@arguments)
-  @check_files(:exited(result.exit_code), may_leave_draft)
-  result
-}
-
-fn run_without_change(arguments: Str) -> CommandResult {
-  Run { arguments, all_old: all_files(), all_new: all_files() }.finish()
-}
-
-fn small_save(puzzle: Str?, answer: Str?, steps: Str?) -> Run {
-  var save = Run { arguments: "--width 5 --seed 3", all_old: all_files(), all_new: all_files() }
-  contents = if steps is none { small_plain } else { small_labeled }
-  for at, (option, name) in [("puzzle", puzzle), ("answer", answer), ("steps", steps)] {
-    file = name else continue
-    save.arguments.add(" --{option} {file}")
-    save.all_new[file] = copy contents[at].bytes
-  }
-
-  save
-}
-
-// Checks that a run either saves every output that's named, or fails and changes no file at all.
-fn save_all_or_none(puzzle: Str?, answer: Str?, steps: Str? = none) -> CommandResult {
-  small_save(puzzle, answer, steps).finish()
-}
-
-// A change is a write, a sync or a rename, and a call may also only open, look or read. No run
-// makes as many of them as the bound.
-table DiskOperation | bound: Int {
-  change            | 100
-  call              | 450
-}
-
-// Tries the scene with each of those operations failing in turn.
-fn with_each_failing(operation: DiskOperation, scene: fn()) {
-  count_that_work = each(0..=operation.bound)
-  main_host().edit_disk(disk => match operation {
-    :change => { disk.failing_changes = [count_that_work] }
-    :call => { disk.failing_calls = [count_that_work] }
-  })
-
-  scene()
-
-  // The last case ends before its fault, which shows that every operation was tried.
-  if count_that_work == operation.bound {
-    expect main_host().edit_disk(disk => disk.failing_changes.size + disk.failing_calls.size) == 1
-  }
 }
 
 // Tries each output in an old file, in a new one and left out.
@@ -815,63 +743,6 @@ test "whatever outputs a save refuses are refused in the same words if there's n
     } else {
       expect without_puzzle == with_puzzle
     }
-  })
-}
-
-const stop_signals: List<unix.SignalKind> = [:int, :term, :hup]
-
-// How long each sync takes. No other time passes, so a signal in each tick comes between each two.
-const tick = 250ms
-const max_ticks = 25  // No run lasts as long.
-
-// Starts a save of three files, and returns false if it ends within that many ticks. Otherwise it
-// stops the run, which has to end by that signal, and leave the files all old or all new.
-fn stop_save(
-  ticks: Int,
-  signal: unix.SignalKind,
-  time_to_end: Duration,
-  may_leave_draft: Bool = false,
-) -> Bool {
-  save = small_save("p", "a", "s")
-  scenarios.set_disk_fault(:slow(tick), optional: true)
-  process = scenarios.start_command(save.arguments)
-  if process.wait_for_exit(tick * ticks + tick / 2) is some(exit_code) {
-    save.check_files(:exited(exit_code))
-    return false
-  }
-
-  process.signal(signal)
-  expect process.wait_for_exit(time_to_end) == Int(signal.exit_code())
-  save.check_files(:stopped, may_leave_draft)
-  true
-}
-
-test "whenever it's stopped, it ends within a second, with the files all old or all new"
-    with scenarios {
-  with_tool(() => {
-    for name in ["p", "a", "s"] {
-      if each(false, true) { write_file(name, "old") }
-    }
-
-    ticks = each(0..=max_ticks)
-    was_stopped = stop_save(ticks, each(stop_signals), time_to_end: 1s)
-
-    // The last case outlasts the run, which shows that every moment was tried.
-    if ticks == 0 { expect was_stopped }
-    if ticks == max_ticks { expect not was_stopped }
-  })
-}
-
-// The change that fails may be the removal of a draft.
-test "a signal doesn't cut short the undoing of a failed save" with scenarios {
-  set_time_limit(120s)
-  with_tool(() => {
-    for name in ["p", "s"] { write_file(name, "old") }
-    with_each_failing(:change, () => {
-      ticks = each(0..=max_ticks)
-      was_stopped = stop_save(ticks, :int, time_to_end: 5s, may_leave_draft: true)
-      if ticks == max_ticks { expect not was_stopped }
-    })
   })
 }
 
