@@ -30,6 +30,11 @@ fn small_outputs(has_labels: Bool) -> [Text; 3] {
 pub const small_plain = small_outputs(has_labels: false)
 pub const small_labeled = small_outputs(has_labels: true)
 
+pub fn board_in(file: Str) -> Text {
+  [board] = boards_in(Drawing(read_file(file) else "")) else panic("a page has one board")
+  board.sketch()
+}
+
 test "it prints the requested puzzle beside its answer" with scenarios {
   with_tool(() => {
     expect run_command("--width 6 --height 5 --symmetry mirror --grade hard --seed 9")
@@ -80,11 +85,6 @@ test "the seed that it reports makes the same puzzle again" with scenarios {
     seed = first.stderr.words().last() else panic("there's a report")
     expect run_command("--seed {seed}") == first
   })
-}
-
-pub fn board_in(file: Str) -> Text {
-  [board] = boards_in(Drawing(read_file(file) else "")) else panic("a page has one board")
-  board.sketch()
 }
 
 test "it says when it finds no puzzle, or can't save one" with scenarios {
