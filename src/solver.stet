@@ -4,7 +4,7 @@ import ./grid { Grid, Spot }
 import ./puzzle { Puzzle }
 import ./town { Number, Town }
 
-part steps
+part argument, steps
 
 // Each grade allows its own kind of step, and those of the grades above it in this table.
 pub table Grade | step: Str {
@@ -16,6 +16,9 @@ pub table Grade | step: Str {
 
 // A what-if looks only this many rounds ahead, so that a reader can follow it without an eraser.
 const what_if_rounds = 3
+
+// Blocking is a what-if that looks no further than the lamp itself.
+const blocking_rounds = 0
 
 // The rules can't all be kept, given the marks that have been made.
 pub data Contradiction {}
@@ -51,8 +54,8 @@ pub fn solve(town: Town, grade: Grade) -> Progress {
 
     decreases sheet.open_count()
 
-    // Blocking is a what-if of no rounds. It's much quicker, so it goes first.
-    if grade is :hard | :expert and solver.rule_out_lamps(edit sheet, 0) { continue }
+    // Blocking is much quicker than a what-if, so it goes first.
+    if grade is :hard | :expert and solver.rule_out_lamps(edit sheet, blocking_rounds) { continue }
     if grade is :expert and solver.rule_out_lamps(edit sheet, what_if_rounds) { continue }
     break
   }
