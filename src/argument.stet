@@ -6,23 +6,33 @@ pub data Argument { chain: List<Step>, broken: BrokenRule }
 
 pub type BrokenRule = dark(Spot) | short(Spot, Number) | too_many(Spot, Number)
 
-spec fn Solver.is_ruled_out(self, sheet: Sheet, lamp: Spot) -> Bool {
+// A lamp that's supposed on a sheet, and may be followed for this many rounds.
+type Supposition { solver: read Solver, sheet: read Sheet, lamp: Spot, rounds: Size }
+  claim @solver.fits(@sheet) and @solver.places.contains(@lamp)
+
+// No answer that agrees with the sheet has the lamp.
+spec fn Supposition.is_false(self) -> Bool {
   every lamps: Set<Spot> {
-    if @is_possible(sheet.marks, lamps) { not lamps.has(lamp) }
+    if @solver.is_possible(@sheet.marks, lamps) { not lamps.has(@lamp) }
   }
+}
+
+// The lamp has to be one that's refuted within its rounds.
+fn Supposition.argument(self) -> Argument {
+  claim if succeeds { @is_false() }
+
+  @ordered_against_skipping(@shortened_argument())
 }
 
 // Leaves out each step that the argument can do without. Fewer steps never break more rules, so a
 // step that's needed once stays needed.
-fn Solver.shortened_argument(self, sheet: Sheet, refutation: Refutation) -> Argument {
-  proved require @fits(sheet), @places.contains(refutation.lamp)
-  claim if succeeds { @is_ruled_out(sheet, refutation.lamp) }
+fn Supposition.shortened_argument(self) -> Argument {
+  claim if succeeds { @is_false() }
 
-  var argument = @argue(sheet, refutation, offered => offered.sorted_by(spot => @priority(spot)))
+  var argument = @argue(offered => offered.sorted_by(spot => @solver.priority(spot)))
     else panic("this lamp is refuted")
   for spare in reverse argument.sources() {
-    others = argument.sources().filter(source => source != spare)
-    argument = @argue_from(sheet, refutation, others) else continue
+    argument = @argue_from(argument.sources().filter(source => source != spare)) else continue
   }
 
   argument
@@ -30,37 +40,25 @@ fn Solver.shortened_argument(self, sheet: Sheet, refutation: Refutation) -> Argu
 
 // A step may be there only to save a round, and a reader could then skip it. This moves the step
 // that relies on it to the front of its round, where nothing else has prepared it.
-fn Solver.reordered(
-  self,
-  sheet: Sheet,
-  refutation: Refutation,
-  take argument: Argument,
-) -> Argument {
-  proved require @fits(sheet), @places.contains(refutation.lamp)
-
+fn Supposition.ordered_against_skipping(self, take argument: Argument) -> Argument {
   for first in argument.sources() {
     sources = [first] + argument.sources().filter(source => source != first)
-    moved = @argue_from(sheet, refutation, sources) else panic("a round's order doesn't matter")
-    if @count_skippable(sheet, refutation.lamp, moved)
-        < @count_skippable(sheet, refutation.lamp, argument) {
-      argument = moved
-    }
+    moved = @argue_from(sources) else panic("a round's order doesn't matter")
+    if @count_skippable(moved) < @count_skippable(argument) { argument = moved }
   }
 
   argument
 }
 
 // Counts the steps without which the others, taken in their order, still break a rule.
-fn Solver.count_skippable(self, sheet: Sheet, lamp: Spot, argument: Argument) -> Int {
-  proved require @fits(sheet), @places.contains(lamp)
-
+fn Supposition.count_skippable(self, argument: Argument) -> Int {
   sources = argument.sources()
   sources.count(skipped => {
-    var trial = copy sheet
-    @place_lamp(edit trial, lamp)
+    var trial = copy @sheet
+    @solver.place_lamp(edit trial, @lamp)
     for source in sources.filter(source => source != skipped) {
-      if @easy_step(trial, source) is some(step) { @take_step(edit trial, step) }
-      if @first_broken_rule(trial) is not none { return true }
+      if @solver.easy_step(trial, source) is some(step) { @solver.take_step(edit trial, step) }
+      if @solver.first_broken_rule(trial) is not none { return true }
     }
 
     false
@@ -75,47 +73,41 @@ fn Argument.sources(self) -> List<Spot> {
 }
 
 // Uses the rules of these squares alone, and within a round takes them in this order.
-fn Solver.argue_from(self, sheet: Sheet, refutation: Refutation, sources: [Spot]) -> Argument? {
-  proved require @fits(sheet), @places.contains(refutation.lamp)
-
-  @argue(sheet, refutation, offered => sources.filter(source => offered.has(source)))
+fn Supposition.argue_from(self, sources: [Spot]) -> Argument? {
+  @argue(offered => sources.filter(source => offered.has(source)))
 }
 
 // Follows the lamp until any rule is broken. In each round, `choose` is given the squares that
 // offer a step, and returns those whose step is to be taken.
-fn Solver.argue(
-  self,
-  sheet: Sheet,
-  refutation: Refutation,
-  choose: fn([Spot]) -> List<Spot>,
-) -> Argument? {
-  proved require @fits(sheet), @places.contains(refutation.lamp)
-  claim if succeeds and result is not none { @is_ruled_out(sheet, refutation.lamp) }
+fn Supposition.argue(self, choose: fn([Spot]) -> List<Spot>) -> Argument? {
+  claim if succeeds and result is not none { @is_false() }
 
-  var trial = copy sheet, chain = List<Step>()
-  @place_lamp(edit trial, refutation.lamp)
-  if @first_broken_rule(trial) is some(broken) { return Argument { chain, broken } }
+  var trial = copy @sheet, chain = List<Step>()
+  @solver.place_lamp(edit trial, @lamp)
+  if @solver.first_broken_rule(trial) is some(broken) { return Argument { chain, broken } }
 
-  for _ in 0..refutation.rounds {
-    invariant @follows_from(trial, sheet, refutation.lamp)
+  for _ in 0..@rounds {
+    invariant @implies(trial)
 
-    offered = @offering_steps(trial)
+    offered = @solver.offering_steps(trial)
     trial.to_review.clear()
     for source in choose(offered) {
-      step = @easy_step(trial, source) else continue  // The round's other steps did its work.
-      @take_step(edit trial, step)
+      step = @solver.easy_step(trial, source) else continue  // The round's others did its work.
+      @solver.take_step(edit trial, step)
       chain.push(step)
-      if @first_broken_rule(trial) is some(broken) { return Argument { chain, broken } }
+      if @solver.first_broken_rule(trial) is some(broken) { return Argument { chain, broken } }
     }
   }
 
   none
 }
 
-// The trial's marks are true of every answer that agrees with the sheet and has this lamp.
-spec fn Solver.follows_from(self, trial: Sheet, sheet: Sheet, lamp: Spot) -> Bool {
-  @fits(trial) and every lamps: Set<Spot> {
-    if @is_possible(sheet.marks, lamps) and lamps.has(lamp) { @is_possible(trial.marks, lamps) }
+// The trial's marks are true of every answer that agrees with the sheet and has the lamp.
+spec fn Supposition.implies(self, trial: Sheet) -> Bool {
+  @solver.fits(trial) and every lamps: Set<Spot> {
+    if @solver.is_possible(@sheet.marks, lamps) and lamps.has(@lamp) {
+      @solver.is_possible(trial.marks, lamps)
+    }
   }
 }
 

@@ -208,12 +208,13 @@ fn Solver.hard_step(self, sheet: Sheet, refutation: Refutation) -> Step {
     if succeeds and @is_possible(sheet.marks, lamps) { result.agrees_with(lamps) }
   }
 
-  argument = @reordered(sheet, refutation, @shortened_argument(sheet, refutation))
-  reason: Reason = if refutation.rounds == blocking_rounds {
+  Refutation { lamp, rounds } = refutation
+  argument = Supposition { solver: self, sheet, lamp, rounds }.argument()
+  reason: Reason = if rounds == blocking_rounds {
     :blocking(argument.broken)
   } else {
     :what_if(argument)
   }
 
-  Step { reason, squares: [refutation.lamp], has_lamps: false }
+  Step { reason, squares: [lamp], has_lamps: false }
 }
