@@ -47,3 +47,9 @@ check 2113407127 forty_puzzles --width 8 --grade expert --symmetry mirror
 # These are from the first version that had extra numbers.
 check 920799131 forty_puzzles --width 7 --grade medium --extra-numbers 3
 check 46598744 forty_puzzles --width 7 --grade expert --extra-numbers 3
+
+# Separate runs with one seed print the same bytes.
+"$PROGRAM" --seed 5 > first.svg
+"$PROGRAM" --seed 5 > second.svg
+cmp first.svg second.svg
+[ "$(tail -n 1 first.svg)" = '</svg>' ]

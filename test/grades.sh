@@ -1,8 +1,7 @@
 #!/bin/sh
-# Runs the built program, $PROGRAM, in an empty folder.
+# A large town comes out at every grade, with its lamps in the answer's picture alone.
 set -eu
 
-# A large town comes out at every grade.
 for grade in easy medium hard expert; do
   "$PROGRAM" --width 30 --grade "$grade" --seed 1 --puzzle puzzle.svg --answer answer.svg 2> report
   grep -q "made one 30 by 30 $grade puzzle" report
@@ -11,9 +10,3 @@ for grade in easy medium hard expert; do
   lamps=$(grep -c 'href="#lamp"' answer.svg)
   grep -q "The answer has $lamps lamps" answer.svg
 done
-
-# Separate runs with one seed print the same bytes.
-"$PROGRAM" --seed 5 > first.svg
-"$PROGRAM" --seed 5 > second.svg
-cmp first.svg second.svg
-[ "$(tail -n 1 first.svg)" = '</svg>' ]
