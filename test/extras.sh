@@ -2,14 +2,9 @@
 # In a large town, the extra numbers are exact and as many as reported, and nothing else changes.
 # Each argument is a side and a grade. slow/extras.sh runs this for the largest town's harder grades.
 set -eu
+. "$(dirname "$0")/helpers.sh"
 
 [ $# -gt 0 ] || set -- "30 medium" "30 hard" "30 expert" "100 easy"
-
-# Lists a picture's buildings and lamps, as in "house 48 96 2". A blank building has no fourth word.
-squares() {
-  sed -nE 's/^<use href="#(house|lamp)[0-9]?" x="([0-9]+)" y="([0-9]+)"\/>(<text[^>]*>([0-4]))?.*/\1 \2 \3 \5/p' "$1" |
-    LC_ALL=C sort
-}
 
 has_exact_numbers() {
   awk '

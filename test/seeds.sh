@@ -2,12 +2,12 @@
 # The built program still makes the puzzles that its first version made. src/maker.tests has small
 # ones in full. If a checksum differs, mend the search and leave the checksum alone.
 set -eu
+. "$(dirname "$0")/helpers.sh"
 
 # Lists the buildings, numbers and lamps of the puzzle that these options give.
 one_puzzle() {
   "$PROGRAM" "$@" --answer answer.svg 2> report
-  sed -nE 's/^<use href="#(house|lamp)[0-9]?" x="([0-9]+)" y="([0-9]+)"\/>(<text[^>]*>([0-4]))?.*/\1 \2 \3 \5/p' answer.svg |
-    LC_ALL=C sort
+  squares answer.svg
 }
 
 forty_puzzles() {

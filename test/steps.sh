@@ -2,13 +2,14 @@
 # A large town's steps place just the lamps that its answer shows, and their hardest kind is its
 # grade. slow/largest.sh runs this for the largest town.
 set -eu
+. "$(dirname "$0")/helpers.sh"
 
 side=${SIDE:-40}
 
 lamps_in_answer() {
-  sed -nE 's/^<use href="#lamp" x="([0-9]+)" y="([0-9]+)".*/\1 \2/p' "$1" | awk '
+  squares "$1" | awk '
     function letter(n) { return sprintf("%c", 65 + n) }
-    { x = $1 / 48; print (x < 26 ? "" : letter(int(x / 26) - 1)) letter(x % 26) ($2 / 48 + 1) }
+    $1 == "lamp" { x = $2 / 48; print (x < 26 ? "" : letter(int(x / 26) - 1)) letter(x % 26) ($3 / 48 + 1) }
   ' | sort
 }
 
