@@ -1,6 +1,7 @@
 #!/bin/sh
 # Sends outputs to descriptors that lead to files.
 set -eu
+. "$(dirname "$0")/helpers.sh"
 
 "$PROGRAM" --width 5 --seed 1 --steps first 2> report
 "$PROGRAM" --width 5 --seed 2 --steps second 2> report
@@ -15,10 +16,6 @@ grep "isn't empty" report | grep -q "/dev/stdout can collect several runs" || { 
 for seed in 1 2; do "$PROGRAM" --width 5 --seed $seed --steps /dev/stdout 2> report; done > all
 cat first second | cmp all -
 
-# Root may write anything, until it drops its privileges.
-plainly=
-[ "$(id -u)" != 0 ] || plainly="setpriv --bounding-set=-all --inh-caps=-all"
-
 # Takes a mode for `file`, its contents, a redirection to it, and the true reason for refusing that.
 # There's no 3 by 3 hard puzzle, so a refusal came before the search.
 check_reason() {
@@ -31,10 +28,8 @@ check_reason() {
     exec $plainly "$PROGRAM" --width 3 --grade hard "--$option" "/dev/fd/$number" 2> report
   ) || status=$?
   chmod 644 file
-  [ "$status" = 3 ] && grep -q "\"/dev/fd/$number.*$4" report && [ "$(cat file)" = "$2" ] && return
-
-  echo "--$option $number$3, with mode $1 and \"$2\": it exited with $status: $(cat report)" >&2
-  exit 1
+  [ "$status" = 3 ] && grep -q "\"/dev/fd/$number.*$4" report && [ "$(cat file)" = "$2" ] ||
+    complain "--$option $number$3, with mode $1 and \"$2\""
 }
 
 for option in puzzle answer steps; do

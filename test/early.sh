@@ -2,13 +2,10 @@
 # Names real files and pipes for the largest town, whose search takes over a minute. A bad one is
 # refused at once, and good ones are left alone during the search.
 set -eu
+. "$(dirname "$0")/helpers.sh"
 
-# Root may write anything, until it drops its privileges.
-plainly=
-[ "$(id -u)" != 0 ] || plainly="setpriv --bounding-set=-all --inh-caps=-all"
 largest="--width 100 --grade expert --seed 1"
-
-list_files() { ls -lAi --time-style=full-iso . locked | grep -v ' locked$'; }
+make_largest() { timeout 10 $plainly "$PROGRAM" $largest "$@"; }
 
 mkdir work work/locked
 cd work
@@ -17,27 +14,15 @@ ln -s new new.link
 mkfifo pipe read_only_pipe
 chmod a-w read_only read_only_pipe locked
 trap 'chmod u+w locked' EXIT
-before=$(list_files)
+remember_files
 
-# Takes an exit code, some words of the message, and the outputs. Opening `pipe` would wait forever.
-check_refused() {
-  expected=$1 message=$2
-  shift 2
-  status=0
-  timeout 10 $plainly "$PROGRAM" $largest "$@" 2> ../report || status=$?
-  [ "$status" = "$expected" ] && grep -q -- "$message" ../report &&
-    [ "$(list_files)" = "$before" ] && return
-
-  echo "$*: it exited with $status, and said: $(cat ../report)" >&2
-  exit 1
-}
-
-check_refused 3 'missing/new.*no such file' --puzzle pipe --answer new --steps missing/new
-check_refused 3 "locked.*it's a folder" --puzzle pipe --answer new --steps locked
-check_refused 2 'are one file' --puzzle pipe --answer new --steps new.link
-check_refused 2 'are one file' --puzzle pipe --answer ./pipe
+# Opening `pipe` would wait forever.
+check_refused 3 'missing/new*no such file' make_largest --puzzle pipe --answer new --steps missing/new
+check_refused 3 "locked*it's a folder" make_largest --puzzle pipe --answer new --steps locked
+check_refused 2 'are one file' make_largest --puzzle pipe --answer new --steps new.link
+check_refused 2 'are one file' make_largest --puzzle pipe --answer ./pipe
 for bad in read_only read_only_pipe locked/old locked/new; do
-  check_refused 3 "$bad.*access is denied" --puzzle pipe --answer old --steps "$bad"
+  check_refused 3 "$bad*access is denied" make_largest --puzzle pipe --answer old --steps "$bad"
 done
 
 # Nothing can clean up after KILL, so this shows what's there during the search. If the pipe were
@@ -48,7 +33,7 @@ for outputs in "--puzzle new.link --answer other --steps old" "--puzzle pipe --a
   status=0
   wait $! || status=$?
   [ "$status" = 124 ]
-  [ "$(list_files)" = "$before" ]
+  files_are_unchanged
 done
 
 # A folder that goes missing during a search of some seconds is noticed before anything is sent.
@@ -61,4 +46,4 @@ status=0
 wait $! || status=$?
 [ "$status" = 3 ]
 [ ! -s ../printed ]
-[ "$(list_files)" = "$before" ]
+files_are_unchanged

@@ -2,24 +2,20 @@
 # Tries every pair of ways to name the pictures' files. Two that can be written each get their
 # picture. Any other pair changes nothing, and exits with 2 if it's one file, and otherwise with 3.
 set -eu
+. "$(dirname "$0")/helpers.sh"
 
-make_puzzle() { "$PROGRAM" --width 5 --seed 3 "$@"; }
+make_small_puzzle --puzzle puzzle.svg --answer answer.svg 2> report
 
-make_puzzle --puzzle puzzle.svg --answer answer.svg 2> report
+# Takes what's special about the two names.
+complain_of_pair() { complain "--puzzle $puzzle --answer $answer, $1"; }
 
-failures=0
-complain() {
-  echo "--puzzle $puzzle --answer $answer, $1: it exited with $status" >&2
-  failures=$((failures + 1))
-}
-
-# A file that was replaced, even by the same bytes, has another inode or time.
-list_files() { ls -lAi --time-style=full-iso . folder; }
+with_descriptors() { "$@" >> a 3>> a 4>> b 9>&-; }
 
 # Saves the pictures in a new folder. The empty file `a` is open as standard output and as
 # descriptor 3, and `b` as descriptor 4. Each has a symbolic link and a hard link. The files `c` and
 # `d` don't exist yet, and each has a symbolic link.
 save() {
+  cd "$top"
   rm -rf work
   mkdir work work/folder
   cd work
@@ -32,24 +28,18 @@ save() {
   ln -s /dev/stdout stdout.link
   ln -s loop loop
 
-  list_files > ../before
-  status=0
-  make_puzzle --puzzle "$puzzle" --answer "$answer" >> a 3>> a 4>> b 9>&- 2> ../report || status=$?
-  list_files > ../after
-  cd ..
+  remember_files
+  attempt with_descriptors make_small_puzzle --puzzle "$puzzle" --answer "$answer"
 }
 
 # Takes a name that the command was given, and the picture that it should now lead to.
 holds() {
   case $1 in
-    /dev/stdout | stdout.link | /dev/fd/3) cmp -s work/a "$2" ;;
-    /dev/fd/4) cmp -s work/b "$2" ;;
-    *) cmp -s "work/$1" "$2" ;;
+    /dev/stdout | stdout.link | /dev/fd/3) cmp -s a "$top/$2" ;;
+    /dev/fd/4) cmp -s b "$top/$2" ;;
+    *) cmp -s "$1" "$top/$2" ;;
   esac
 }
-
-# Takes the exit code, and some words of the message.
-is_refused() { [ "$status" = "$1" ] && grep -qF "$2" report && cmp -s before after; }
 
 names_of_a="a ./a a.link a.hard /dev/stdout stdout.link /dev/fd/3"
 names_of_b="b ./b b.link b.hard /dev/fd/4"
@@ -61,7 +51,7 @@ for names in "$names_of_a" "$names_of_c"; do
   for puzzle in $names; do
     for answer in $names; do
       save
-      is_refused 2 "one file, so nothing was saved" || complain "which are one file"
+      is_refused 2 "one file, so nothing was saved" || complain_of_pair "which are one file"
     done
   done
 done
@@ -69,30 +59,28 @@ done
 # This name is known to be the same file, though nothing could be saved by it.
 puzzle=/dev/fd/4 answer=/proc/self/fd/4
 save
-is_refused 2 "one file, so nothing was saved" || complain "which are one file"
+is_refused 2 "one file, so nothing was saved" || complain_of_pair "which are one file"
 
 for puzzle in $names_of_a $names_of_c; do
   for answer in $names_of_b $names_of_d; do
     save
     [ "$status" = 0 ] && holds "$puzzle" puzzle.svg && holds "$answer" answer.svg ||
-      complain "which are two files"
+      complain_of_pair "which are two files"
   done
 done
 
 for bad in $unwritable; do
   puzzle=$bad answer=$bad
   save
-  is_refused 3 "couldn't write the picture: \"$bad" || complain "with nowhere for either"
+  is_refused 3 "couldn't write the picture: \"$bad" || complain_of_pair "with nowhere for either"
 
   for good in $names_of_a $names_of_c; do
     puzzle=$good answer=$bad
     save
-    is_refused 3 "couldn't write the picture: \"$bad" || complain "with nowhere for the answer"
+    is_refused 3 "couldn't write the picture: \"$bad" || complain_of_pair "with nowhere for the answer"
 
     puzzle=$bad answer=$good
     save
-    is_refused 3 "couldn't write the picture: \"$bad" || complain "with nowhere for the puzzle"
+    is_refused 3 "couldn't write the picture: \"$bad" || complain_of_pair "with nowhere for the puzzle"
   done
 done
-
-[ "$failures" = 0 ]

@@ -2,20 +2,19 @@
 # Sends each picture in turn to a pipe or a device, with the other one going to a file. The file
 # changes only if the sending succeeds.
 set -eu
+. "$(dirname "$0")/helpers.sh"
 
-make_puzzle() { timeout 60 "$PROGRAM" --width 5 --seed 3 "$@" 2> report; }
+make_puzzle() { make_small_puzzle "$@" 2> report; }
 
 make_puzzle --puzzle puzzle.svg --answer answer.svg
 mkfifo pipe other_pipe
 mkdir work
 
-# Takes the status of a run whose sending failed.
+# Checks the last run, whose sending failed.
 check_unchanged() {
-  [ "$1" = 3 ] && grep -q "couldn't write the picture" report &&
-    [ "$(ls -A work)" = old ] && [ "$(cat work/old)" = old ] && return
-
-  echo "--$sent couldn't be sent, with --$saved $file: it exited with $1" >&2
-  exit 1
+  [ "$status" = 3 ] && grep -q "couldn't write the picture" report &&
+    [ "$(ls -A work)" = old ] && [ "$(cat work/old)" = old ] ||
+    complain "--$sent couldn't be sent, with --$saved $file"
 }
 
 for options in "puzzle answer" "answer puzzle"; do
@@ -25,7 +24,7 @@ for options in "puzzle answer" "answer puzzle"; do
     for stream in /dev/stdout /dev/full; do
       status=0
       make_puzzle "--$sent" "$stream" "--$saved" "$file" > /dev/full || status=$?
-      check_unchanged "$status"
+      check_unchanged
     done
 
     # Descriptor 4 is a pipe whose reader has gone.
@@ -33,7 +32,7 @@ for options in "puzzle answer" "answer puzzle"; do
     for stream in /dev/stdout /dev/fd/1 /dev/fd/4; do
       status=0
       make_puzzle "--$sent" "$stream" "--$saved" "$file" >&4 || status=$?
-      check_unchanged "$status"
+      check_unchanged
     done
 
     exec 4>&-

@@ -2,6 +2,7 @@
 # Names a colleague's file in a shared folder, along with two files that can't be put back as they
 # were: one has a hard link, and the other can't be read.
 set -eu
+. "$(dirname "$0")/helpers.sh"
 
 if [ "$(id -u)" != 0 ]; then
   echo "only root can make another user's files" > "$SKIP_FILE"
@@ -9,9 +10,6 @@ if [ "$(id -u)" != 0 ]; then
 fi
 
 me=0 colleague=12345
-
-# A file that was replaced, even by the same bytes, has another inode or time.
-list_files() { ls -lAi --time-style=full-iso . out | grep -v ' out$'; }
 
 # Takes the folder's mode, its owner and the owner of out/a, and makes them in a new folder.
 set_up() {
@@ -27,31 +25,18 @@ set_up() {
   chmod "$1" out
   chown "$2" out
   chown "$3" out/a
-  before=$(list_files)
+  remember_files
 }
 
 # Runs a command as the same user, with only the privileges that $privileges leaves it.
-limited() {
-  status=0
-  setpriv --bounding-set="$privileges" --inh-caps=-all "$@" > ../printed 2> ../report || status=$?
-}
+limited() { attempt setpriv --bounding-set="$privileges" --inh-caps=-all "$@"; }
 
-is_refused() {
-  [ "$status" = 3 ] && grep -q '"out/a.*access is denied' ../report && [ ! -s ../printed ] &&
-    [ "$(list_files)" = "$before" ]
-}
+denial='"out/a*access is denied'
 
-complain() {
-  echo "$*: it exited with $status, and said: $(cat ../report)" >&2
-  list_files >&2
-  exit 1
-}
-
-top=$PWD
 privileges=-all
 set_up 1777 $colleague $colleague
 limited "$PROGRAM" --width 5 --seed 3 --puzzle out/a --answer p --steps s
-is_refused || complain "a colleague's file in their folder"
+is_refused 3 "$denial" || complain "a colleague's file in their folder"
 
 # Whatever the owners and the privileges, the command replaces out/a just if mv can. If it can't,
 # nothing is changed or sent, and there's no search, which for a 3 by 3 hard puzzle would end with 1.
@@ -71,9 +56,9 @@ for privileges in +all -all -all,+fowner -fowner; do
         [ "$1" != /dev/stdout ] || set -- ../printed "$2" "$3"
         [ "$status" = 0 ] && cmp "$1" ../puzzle && cmp "$2" ../answer && cmp "$3" ../steps
       else
-        is_refused &&
+        is_refused 3 "$denial" &&
           limited "$PROGRAM" --width 3 --grade hard --puzzle "$1" --answer "$2" --steps "$3" &&
-          is_refused
+          is_refused 3 "$denial"
       fi || complain "$names, with privileges $privileges, and mode and owners $place"
     done
   done
@@ -84,6 +69,7 @@ for privileges in +all -all; do
   for owner in $me $colleague; do
     set_up 1777 $owner 54321
     limited "$PROGRAM" --width 3 --grade hard --puzzle p --answer out/a --steps s
-    is_refused && grep -q "every user can write" ../report || complain "a stranger's file"
+    is_refused 3 "$denial" && grep -q "every user can write" ../report ||
+      complain "a stranger's file"
   done
 done

@@ -1,6 +1,7 @@
 #!/bin/sh
 # Stops real runs with one signal. The files are then all old or all new, with nothing beside them.
 set -eu
+. "$(dirname "$0")/helpers.sh"
 
 options="--width 5 --grade easy --puzzle p --answer a --steps s"
 microseconds() { echo $(($(date +%s%N) / 1000)); }
@@ -26,10 +27,7 @@ stop() {
 ended_by_signal() { [ "$status" -gt 128 ] && [ "$(kill -l "$status")" = "$signal" ]; }
 files_are() { diff -r "$1" work > differences; }
 
-complain() {
-  echo "$signal after $delay s, $1: it exited with $status, and left:" $(ls -A work) >&2
-  exit 1
-}
+complain_of_stop() { complain "$signal after $delay s, $1"; }
 
 # The moments are spread over a whole run. Other tests may be keeping the disk busy, so this doesn't
 # time the stop.
@@ -41,7 +39,7 @@ for moment in $(seq 300); do
       [ "$status" = 0 ] || ended_by_signal
     else
       files_are old && ended_by_signal
-    fi || complain "with three files to save"
+    fi || complain_of_stop "with three files to save"
   done
 done
 
@@ -49,10 +47,10 @@ mkfifo unopened unread
 grace=1
 for signal in INT TERM HUP; do
   stop $signal 0.5 "$PROGRAM" --width 100 --grade expert --puzzle new --answer other --steps s
-  ended_by_signal && files_are old || complain "during the search"
+  ended_by_signal && files_are old || complain_of_stop "during the search"
 
   stop $signal 0.5 "$PROGRAM" --width 5 --puzzle p --answer ../unopened --steps new
-  ended_by_signal && files_are old || complain "while a pipe has no reader"
+  ended_by_signal && files_are old || complain_of_stop "while a pipe has no reader"
 done
 
 # This fills the pipe, which nobody reads.
@@ -61,7 +59,7 @@ timeout 0.5 cat /dev/zero >&3 || [ $? = 124 ]
 for signal in INT TERM HUP; do
   for stream in ../unread /dev/stdout /dev/fd/3; do
     stop $signal 0.5 "$PROGRAM" --width 5 --puzzle p --answer $stream --steps new >&3
-    ended_by_signal && files_are old || complain "while $stream is full"
+    ended_by_signal && files_are old || complain_of_stop "while $stream is full"
   done
 done
 
