@@ -5,47 +5,26 @@ import ./sketch { puzzle_of, sketch_of, town_of }
 
 const example = "..*2* *.... 3*... *2.*#"
 
-// Returns what follows each `start` in the picture, up to the end of that line.
-fn elements(svg: Str, start: Str) -> List<Text> {
-  drawn = svg.split_text("</defs>").last() else panic("a split has a last part")
-  drawn.split_text(start).list()[1..].map(rest => copy rest.cut('\n').0)
+fn board_of(drawing: Drawing) -> Board {
+  [board] = boards_in(drawing) else panic("a page has one board")
+  board
 }
 
-fn attribute(element: Str, name: Str) -> Int {
-  value = element.cut_text(" {name}=\"").1 else panic("there's no {name}")
-  value.cut('"').0.to_int() else panic("{name} isn't a number")
+fn has_line(page: Drawing, line: Str) -> Bool { page.shapes.any(shape => shape.text == line) }
+
+test "the pages show a known puzzle, with one line for its grade and seed, and one for its lamps" {
+  puzzle = Drawing(document([puzzle_page(town_of(example), :medium, 7)]))
+  answer = Drawing(document([answer_page(puzzle_of(example), 7)]))
+  expect board_of(puzzle).sketch() == example.replace("*", ".")
+  expect board_of(answer).sketch() == example
+  expect has_line(puzzle, "medium: last light · no. 7")
+  expect has_line(answer, "The answer has 6 lamps.")
 }
 
-fn spot_of(element: Str) -> Spot {
-  Spot { x: attribute(element, "x") / 48, y: attribute(element, "y") / 48 }
-}
-
-// Reads the buildings and their numbers back from a picture of the example's size.
-fn town_in(svg: Str) -> Town {
-  var drawn = Town(5, 4)
-  for house in elements(svg, "<use href=\"#house") {
-    drawn.squares.set(spot_of(house), :building)
-    if house.cut_text("<text").1 is some(label) {
-      number = label.cut('>').1 else panic("a tag ends")
-      drawn.squares.set(spot_of(label), :numbered(Int(number[0] - '0')))
-    }
-  }
-
-  drawn
-}
-
-test "the puzzle's page shows the town, the grade and the seed, and no lamps" {
+// A reader could open the file as text, and find what a viewer doesn't show.
+test "the puzzle's file doesn't refer to a lamp or a beam, even out of sight" {
   svg = document([puzzle_page(town_of(example), :medium, 7)])
-  expect sketch_of(town_in(svg), Set()) == example.replace("*", ".")
-  expect svg.contains(">medium: last light · no. 7<")
   expect not svg.contains("#lamp") and not svg.contains("#beam")
-}
-
-test "the answer's page shows the same town with its lamps" {
-  svg = document([answer_page(puzzle_of(example), 7)])
-  lamps = Set.of(elements(svg, "<use href=\"#lamp").map(lamp => spot_of(lamp)))
-  expect sketch_of(town_in(svg), lamps) == example
-  expect svg.contains(">The answer has 6 lamps.<") and svg.contains("“last light”")
 }
 
 test "a lamp's beams end at the nearest building or edge" {
@@ -60,13 +39,15 @@ test "a lamp's beams end at the nearest building or edge" {
 
 test "two pages stand side by side" {
   page = answer_page(puzzle_of(example), 7)
-  svg = document([page, page])
-  expect attribute(svg, "width") == 2 * page.width and attribute(svg, "height") == page.height
-  expect svg.contains("<g transform=\"translate({page.width} 0)\">")
+  both = Drawing(document([page, page]))
+  expect both.bounds.width() == 2 * page.width and both.bounds.height() == page.height
+
+  [left, right] = boards_in(both) else panic("there are two boards")
+  expect right.frame.left == left.frame.left + page.width and right.frame.top == left.frame.top
+  expect left.frame == board_of(Drawing(document([page]))).frame
 }
 
-// The rest of these tests read each page as a viewer would, for towns that are tiny, wide, tall and
-// square, and narrower and wider than the title.
+// Tries towns that are tiny, wide, tall and square, and narrower and wider than the title.
 fn each_puzzle() -> Puzzle {
   (width, height, grade) =
     each((3, 3, Grade.easy), (14, 4, Grade.medium), (5, 12, Grade.hard), (9, 9, Grade.expert))
@@ -90,11 +71,6 @@ fn each_drawing(puzzle: Puzzle) -> Drawing {
   } else {
     puzzle_drawing(puzzle, has_labels)
   }
-}
-
-fn board_of(drawing: Drawing) -> Board {
-  [board] = boards_in(drawing) else panic("a page has one board")
-  board
 }
 
 test "a viewer sees the town on both pages, and its lamps on the answer's alone" {
