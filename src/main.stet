@@ -11,11 +11,16 @@ import ./solver { Grade }
 import ./symmetry { Symmetry }
 import ./wording
 
+const program_name: Literal = "light-every-street"
+
 // A narrower town has no room for a building with a street on each side, and no page has room for a
 // wider one.
-type TownSide = Int where 3 <= it <= 100
+const min_side = 3
+const max_side = 100
+type TownSide = Int where min_side <= it <= max_side
 
-type ExtraCount = Int where 0 <= it <= 10_000
+const max_extra_numbers = 10_000
+type ExtraCount = Int where 0 <= it <= max_extra_numbers
 
 // Makes a lamp-placing puzzle. Prints an SVG picture of it beside its answer, unless you name a
 // file for either, or for the steps.
@@ -81,15 +86,17 @@ fn named_outputs(options: Options, contents_of: fn(Part) -> Text) -> List<Output
 fn with_range(take error: cli.Error) -> cli.Error {
   if error.reason is not :invalid { return error }
 
-  match "{error.name}" {
-    "--width" | "--height" => cli.invalid("light-every-street", "{error.name} must be 3 to 100")
-    "--extra-numbers" => cli.invalid("light-every-street", "{error.name} must be 0 to 10000")
-    else => error
+  (least, most) = match "{error.name}" {
+    "--width" | "--height" => (min_side, max_side)
+    "--extra-numbers" => (0, max_extra_numbers)
+    else => return error
   }
+
+  cli.invalid(program_name, "{error.name} must be {least} to {most}")
 }
 
 fn report(exit_code: u8, message: Str) -> u8 {
-  io.report(exit_code, "light-every-street: {system.unquoted_line(message)}")
+  io.report(exit_code, "{program_name}: {system.unquoted_line(message)}")
 }
 
 fn main() -> u8 {
@@ -102,7 +109,7 @@ fn main() -> u8 {
   // Whatever the extra numbers are, the outputs show a puzzle of the grade that was asked for.
   claim before write_outputs(asked, shown, _) { shown.grade == asked.grade }
 
-  options = cli.read<Options>("light-every-street") catch e { return cli.report(with_range(e)) }
+  options = cli.read<Options>(program_name) catch e { return cli.report(with_range(e)) }
   request = Request {
     width: options.width,
     height: options.height else options.width,
