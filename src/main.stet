@@ -4,7 +4,7 @@ import io
 import system
 import ./extra_numbers
 import ./maker { Request }
-import ./output { Output, Part, SameFile, Unwritable }
+import ./output { Destination, Part, SameFile, Unwritable }
 import ./picture
 import ./puzzle { Puzzle }
 import ./solver { Grade }
@@ -53,32 +53,26 @@ data Options {
 
 Options is cli.Cli { grade as "--grade", symmetry as "--symmetry" }
 
-fn write_outputs(options: Options, made: Puzzle, seed: u64) {
-  has_labels = options.steps is not none
-  puzzle_page = picture.puzzle_page(made.town, made.grade, seed, has_labels)
-  answer_page = picture.answer_page(made, seed, has_labels)
-  outputs = named_outputs(options, part => match part {
-    :puzzle => picture.document([puzzle_page])
-    :answer => picture.document([answer_page])
-    :steps => wording.worked_solution(made, seed)
-  })
-
-  if outputs.is_empty() {
-    io.save_or_print(none, add => add(picture.document([puzzle_page, answer_page])))
-  } else {
-    output.save_all(outputs)
+// Without --seed, each call chooses another.
+fn Options.request(self) -> Request {
+  Request {
+    width: @width,
+    height: @height else @width,
+    symmetry: @symmetry,
+    grade: @grade,
+    seed: @seed else u64(Random.below(1_000_000_000)),
   }
 }
 
-fn named_outputs(options: Options, contents_of: fn(Part) -> Text) -> List<Output> {
+fn Options.destinations(self) -> List<Destination> {
   Part.all.filter_map(part => {
     file = try match part {
-      :puzzle => options.puzzle
-      :answer => options.answer
-      :steps => options.steps
+      :puzzle => @puzzle
+      :answer => @answer
+      :steps => @steps
     }
 
-    Output { part, path: file.path(), contents: contents_of(part) }
+    Destination { part, path: file.path() }
   })
 }
 
@@ -110,15 +104,7 @@ fn main() -> u8 {
   claim before write_outputs(asked, shown, _) { shown.grade == asked.grade }
 
   options = cli.read<Options>(program_name) catch e { return cli.report(with_range(e)) }
-  request = Request {
-    width: options.width,
-    height: options.height else options.width,
-    symmetry: options.symmetry,
-    grade: options.grade,
-    seed: options.seed else u64(Random.below(1_000_000_000)),
-  }
-
-  run(options, request) catch e {
+  run(options) catch e {
     match e {
       SameFile(same) =>
         report(2, "--{same.first.name} and --{same.second.name} are one file, so nothing was saved")
@@ -128,9 +114,11 @@ fn main() -> u8 {
   }
 }
 
-fn run(options: Options, request: Request) -> u8 {
-  output.try_all(named_outputs(options, _ => ""))
+fn run(options: Options) -> u8 {
+  // The search can take minutes, so a bad output is refused before it.
+  output.try_all(options.destinations())
 
+  request = options.request()
   kind = "{request.width} by {request.height} {request.grade.name} puzzle"
   made = maker.make(request)
     else return report(1, "found no {kind} in {maker.max_towns} towns, so try a larger size")
@@ -143,4 +131,21 @@ fn run(options: Options, request: Request) -> u8 {
 
   count = filled.buildings.size
   report(0, "{summary}, with {count} extra {if count == 1 { "number" } else { "numbers" }}")
+}
+
+fn write_outputs(options: Options, made: Puzzle, seed: u64) {
+  has_labels = options.steps is not none
+  puzzle_page = picture.puzzle_page(made.town, made.grade, seed, has_labels)
+  answer_page = picture.answer_page(made, seed, has_labels)
+  outputs = options.destinations().map(destination => destination.holding(match destination.part {
+    :puzzle => picture.document([puzzle_page])
+    :answer => picture.document([answer_page])
+    :steps => wording.worked_solution(made, seed)
+  }))
+
+  if outputs.is_empty() {
+    io.save_or_print(none, add => add(picture.document([puzzle_page, answer_page])))
+  } else {
+    output.save_all(outputs)
+  }
 }

@@ -17,11 +17,20 @@ pub table Part | noun: Str {
   steps        | "steps"
 }
 
+pub data Destination { part: Part, path: Path }
 pub data Output { part: Part, path: Path, contents: Text }
 
-// Fails if it can already be seen that these outputs can't be saved. It leaves no file changed, and
-// opens no pipe.
-pub fn try_all(outputs: [Output]) { compare_new_files(try_each(outputs).files) }
+pub fn Destination.holding(self, take contents: Text) -> Output {
+  Output { part: @part, path: @path, contents }
+}
+
+// Fails if it can already be seen that nothing could be saved to one of these. It leaves no file
+// changed, and opens no pipe.
+pub fn try_all(destinations: [Destination]) {
+  // Their contents aren't known yet, so only the save finds out whether there's room.
+  outputs = destinations.map(destination => destination.holding(""))
+  compare_new_files(try_each(outputs).files)
+}
 
 pub fn save_all(outputs: [Output]) {
   // 1. Try every output, since what's sent to a stream can't be taken back.
