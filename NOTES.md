@@ -50,7 +50,6 @@ None.
 - The labels of the columns and rows stand clear of everything else on the page.
 
 ### The outputs
-- An output replaces any file of that name.
 - If two outputs are one file, by whatever names, nothing is sent, and the message names those two. If
   all three are, it names the first two. If the third can't be written, the command may exit with 3 for
   that.
@@ -61,5 +60,3 @@ None.
   owner's is refused, even for root, since someone could have planted it.
 - An output that's named for a pipe whose reader has gone can't be written, so that exits with 3. With
   no output named, the command then ends quietly, as others do after `| head`.
-- A run that succeeds reports the size, the grade and the seed on standard error. If `--extra-numbers`
-  is 1 or more, it ends with how many were put back, even if that's none.

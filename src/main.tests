@@ -104,7 +104,22 @@ test "it says when it finds no puzzle, or can't save one" with scenarios {
   })
 }
 
-// README.md gives this example.
+// README.md gives the next two examples.
+test "one run saves a page's puzzle, answer and steps, and reports them" with scenarios {
+  shown = made(5, 5, :expert, 6)
+  [puzzle_page, answer_page] = pages_of(shown, 6, has_labels: true)
+  outputs = "--puzzle puzzle.svg --answer answer.svg --steps steps.txt"
+  with_tool(() => {
+    expect run_command("--width 5 --grade expert --seed 6 {outputs}") == CommandResult {
+      stderr: "light-every-street: made one 5 by 5 expert puzzle (what if) from seed 6\n",
+    }
+
+    expect read_file("puzzle.svg") == picture.document([puzzle_page])
+    expect read_file("answer.svg") == picture.document([answer_page])
+    expect read_file("steps.txt") == wording.worked_solution(shown, 6)
+  })
+}
+
 test "two seeds can give one small puzzle" with scenarios {
   command = "--width 6 --symmetry mirror --grade hard"
   with_tool(() => {
